@@ -1,0 +1,17 @@
+# Notes
+
+## Open questions
+- **What is a card's "distance from its turn"?** It's taken to be places in the reading order, and
+  not pixels: the number of earlier cards that it's read ahead of.
+- **Does that limit apply outside holes?** SPEC.md gives it only for holes, so a card may always go
+  at the end of its columns, even if that's ahead of many earlier cards. Nor is there a limit on how
+  many later cards come to be read ahead of a card.
+
+## Rules that must always hold
+1. Cards never overlap, and never stick out of the container.
+2. Appending a batch never moves a card that's already shown.
+3. Adding cards in several batches gives exactly the same layout as adding them at once.
+4. A card fills a hole only if it stays within the allowed distance from its turn.
+5. Each card goes as high as those rules let it.
+6. The reading order has every card once, from top to bottom and then from left to right.
+7. The reported end of the shortest column is where that column's lowest card really ends.

@@ -29,6 +29,10 @@ pub data Card { height: Length, span: Span = 1 }
 // A card's rectangle, and the columns that it covers.
 pub data Position { x: Int, y: Int, width: Int, height: Length, column: Size, span: Span }
 
+fn Position.is_read_before(self, other: Position) -> Bool {
+  @y < other.y or (@y == other.y and @column < other.column)
+}
+
 pub type Layout {
   grid: Grid,
 
@@ -37,11 +41,15 @@ pub type Layout {
 
   // Each card's position, in the order that the cards were appended.
   pub readonly positions: List<Position>,
+
+  // Indexes into `positions`, from top to bottom and then from left to right. A new card may go in
+  // the middle, but earlier cards keep their order.
+  pub readonly reading_order: List<Size>,
 }
 
 pub fn Layout.new(options: Options) -> Layout {
   grid = Grid.new(options.width, options.min_column_width, options.gap)
-  Layout { grid, ends: List.filled(grid.column_count, 0), positions: [] }
+  Layout { grid, ends: List.filled(grid.column_count, 0), positions: [], reading_order: [] }
 }
 
 pub fn Layout.column_count(self) -> Int { @grid.column_count }
@@ -75,6 +83,8 @@ fn Layout.add(edit self, card: Card) {
     @ends[column] = position.y + position.height + @grid.gap
   }
 
+  rank = @reading_order.partition_point(index => @positions[index].is_read_before(position))
+  @reading_order.insert(rank, @positions.size)
   @positions.push(position)
 }
 

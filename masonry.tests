@@ -52,3 +52,13 @@ test "lengths that can't be laid out are refused" {
     and Length.of(1 << 24) is not none
   expect Gap.of(-1) is none and Gap.of(0) is not none and Span.of(0) is none
 }
+
+test "cards are read from top to bottom, and then from left to right" {
+  // The wide card has to wait for the first column, so the next card is read before it.
+  var layout = laid_out(3, [small(50), small(50), wide(10), small(50)])
+  expect layout.reading_order == [0, 1, 3, 2]
+
+  layout.append([small(10)])
+  expect layout.places() == [(0, 0), (1, 0), (0, 50), (2, 0), (2, 50)]
+  expect layout.reading_order == [0, 1, 3, 2, 4]
+}

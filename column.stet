@@ -31,3 +31,20 @@ pub fn Column.occupy(edit self, top: Int, bottom: Int) {
   if bottom < hole.bottom { @holes.insert(at, Hole { top: bottom, bottom: hole.bottom }) }
   if hole.top < top { @holes.insert(at, Hole { top: hole.top, bottom: top }) }
 }
+
+// Returns the y at which a card would be below every card in these columns.
+pub fn tallest_end(columns: [Column]) -> Int {
+  var end = 0
+  for column in columns { end = max(end, column.end) }
+  end
+}
+
+// Returns the first y, at or below `from`, where all of the columns have room for this many rows.
+pub fn first_shared_fit(columns: [Column], from: Int, rows: Int) -> Int {
+  var y = from
+  loop {
+    start = y
+    for column in columns { y = column.first_fit(y, rows) }
+    if y == start { return y }
+  }
+}

@@ -3,6 +3,7 @@
 
 pub module
 
+import ./column { Column, first_shared_fit, tallest_end }
 import ./grid { Grid }
 
 // From 1 to 2^24 pixels. `Length.of(n)` is none for any other number.
@@ -21,6 +22,10 @@ pub data Options {
 
   // The space between cards, both across and down. There's none at the container's edges.
   gap: Gap = 0,
+
+  // A card may fill a hole if that puts it at most this many places ahead of its turn in the
+  // reading order. With 0, no hole is filled.
+  max_distance: Size = 12,
 }
 
 // A card that spans more columns than there are is narrowed to fit.
@@ -35,9 +40,10 @@ fn Position.is_read_before(self, other: Position) -> Bool {
 
 pub type Layout {
   grid: Grid,
+  max_distance: Size,
 
-  // For each column, the y at which a card would go below all of its others.
-  ends: List<Int>,
+  // A card takes up its own rows and the gap below it.
+  columns: List<Column>,
 
   // Each card's position, in the order that the cards were appended.
   pub readonly positions: List<Position>,
@@ -49,7 +55,8 @@ pub type Layout {
 
 pub fn Layout.new(options: Options) -> Layout {
   grid = Grid.new(options.width, options.min_column_width, options.gap)
-  Layout { grid, ends: List.filled(grid.column_count, 0), positions: [], reading_order: [] }
+  columns = List.filled(grid.column_count, Column.new())
+  Layout { grid, max_distance: options.max_distance, columns, positions: [], reading_order: [] }
 }
 
 pub fn Layout.column_count(self) -> Int { @grid.column_count }
@@ -65,13 +72,13 @@ pub fn Layout.append(edit self, cards: [Card]) {
 // Returns the y at which the shortest column ends, which is 0 while any column is empty. Load more
 // cards when the bottom of the screen comes near it.
 pub fn Layout.shortest_column_end(self) -> Int {
-  @without_gap(@ends.min() else panic("a layout has at least one column"))
+  var end = @columns[0].end
+  for column in @columns { end = min(end, column.end) }
+  @without_gap(end)
 }
 
 // Returns the y at which the tallest column ends, which is the height to give the container.
-pub fn Layout.height(self) -> Int {
-  @without_gap(@ends.max() else panic("a layout has at least one column"))
-}
+pub fn Layout.height(self) -> Int { @without_gap(tallest_end(@columns)) }
 
 fn Layout.without_gap(self, end: Int) -> Int {
   if end == 0 { 0 } else { end - @grid.gap }
@@ -80,7 +87,7 @@ fn Layout.without_gap(self, end: Int) -> Int {
 fn Layout.add(edit self, card: Card) {
   position = @position_for(card)
   for column in position.column..position.column + position.span {
-    @ends[column] = position.y + position.height + @grid.gap
+    @columns[column].occupy(position.y, position.y + position.height + @grid.gap)
   }
 
   rank = @reading_order.partition_point(index => @positions[index].is_read_before(position))
@@ -91,9 +98,10 @@ fn Layout.add(edit self, card: Card) {
 // Returns the highest place for a card, and the leftmost if several are equally high.
 fn Layout.position_for(self, card: Card) -> Position {
   span = min(card.span, @grid.column_count)
-  var column = 0, y = @resting_y(0, span)
+  rows = card.height + @grid.gap
+  var column = 0, y = @highest_y(0, span, rows)
   for other in 1..=@grid.column_count - span {
-    other_y = @resting_y(other, span)
+    other_y = @highest_y(other, span, rows)
     if other_y < y { (column, y) = (other, other_y) }
   }
 
@@ -101,9 +109,17 @@ fn Layout.position_for(self, card: Card) -> Position {
   Position { x, y, width: @grid.width_of(span), height: card.height, column, span }
 }
 
-// Returns the y at which a card would be below every other card in some columns.
-fn Layout.resting_y(self, first: Int, span: Int) -> Int {
-  var y = 0
-  for column in first..first + span { y = max(y, @ends[column]) }
-  y
+// Returns the highest that a card can go if it starts in this column. It may always go below the
+// cards in its columns, but it only goes in a hole that's within reach.
+fn Layout.highest_y(self, column: Int, span: Int, rows: Int) -> Int {
+  covered = @columns[column..column + span]
+  first_shared_fit(covered, min(@reach(column), tallest_end(covered)), rows)
+}
+
+// Returns the first y at which the next card, if it starts in this column, is close enough to its
+// turn. From there on, it's read after all but `max_distance` of the earlier cards.
+fn Layout.reach(self, column: Int) -> Int {
+  if @reading_order.size <= @max_distance { return 0 }
+  barrier = @positions[@reading_order[@reading_order.size - @max_distance - 1]]
+  if column > barrier.column { barrier.y } else { barrier.y + 1 }
 }

@@ -1,7 +1,7 @@
 // Returns a layout of columns that are 100 wide.
-fn laid_out(columns: Int, cards: [Card], gap: Gap = 0) -> Layout {
-  var layout =
-    Layout.new(Options { width: columns * (100 + gap) - gap, min_column_width: 100, gap })
+fn laid_out(columns: Int, cards: [Card], gap: Gap = 0, max_distance: Size = 12) -> Layout {
+  width = columns * (100 + gap) - gap
+  var layout = Layout.new(Options { width, min_column_width: 100, gap, max_distance })
   layout.append(cards)
   layout
 }
@@ -61,4 +61,54 @@ test "cards are read from top to bottom, and then from left to right" {
   layout.append([small(10)])
   expect layout.places() == [(0, 0), (1, 0), (0, 50), (2, 0), (2, 50)]
   expect layout.reading_order == [0, 1, 3, 2, 4]
+}
+
+test "a small card fills the hole that a wide card left" {
+  layout = laid_out(2, [small(100), small(30), wide(20), small(71), small(40), small(30)])
+  expect layout.places()[2..] == [(0, 100), (0, 120), (1, 30), (1, 70)]
+  expect layout.reading_order == [0, 1, 4, 5, 2, 3]
+  expect layout.shortest_column_end() == 120 and layout.height() == 191
+}
+
+test "a card in a hole keeps the gap on both sides" {
+  start = [small(100), small(30), wide(20)]
+  expect laid_out(2, start + [small(60)], gap: 10).places()[3] == (1, 40)
+  expect laid_out(2, start + [small(61)], gap: 10).places()[3] == (0, 140)
+}
+
+test "a wide card fills the space that several holes share" {
+  layout = laid_out(3, [small(100), small(30), small(50), wide(20, span: 3), wide(50), small(20)])
+  expect layout.places()[4..] == [(1, 50), (1, 30)]
+}
+
+test "a hole is remembered from one batch to the next" {
+  var layout = laid_out(2, [small(100), small(30), wide(20)])
+  layout.append([])
+  layout.append([small(70)])
+  expect layout.places() == [(0, 0), (1, 0), (0, 100), (1, 30)]
+}
+
+test "a hole is filled from exactly the allowed distance, and no further" {
+  cards = [small(100), small(30), wide(20), wide(20), wide(20), small(70)]
+  expect laid_out(2, cards, max_distance: 3).reading_order == [0, 1, 5, 2, 3, 4]
+  expect laid_out(2, cards, max_distance: 2).places()[5] == (0, 160)
+}
+
+test "no hole is filled if the allowed distance is 0" {
+  expect laid_out(2, [small(100), wide(20), small(1)], max_distance: 0).places()[2] == (0, 120)
+}
+
+test "the lower part of a hole is used if its top is too far from the card's turn" {
+  // The last card may only pass the widest one, so it has to be read after the one at y = 50.
+  rest = [wide(150), wide(9, span: 3), small(20)]
+  on_right = laid_out(3, [small(50), small(50), small(10)] + rest, max_distance: 1)
+  expect on_right.places()[3..] == [(0, 50), (0, 200), (2, 50)]
+
+  // To the left of that card, it would be read first if they were level.
+  on_left = laid_out(
+    4,
+    [small(10), small(70), wide(50), wide(150), wide(9, span: 4), small(20)],
+    max_distance: 1,
+  )
+  expect on_left.places()[3..] == [(2, 50), (0, 200), (0, 51)]
 }

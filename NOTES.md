@@ -15,3 +15,8 @@
 5. Each card goes as high as those rules let it.
 6. The reading order has every card once, from top to bottom and then from left to right.
 7. The reported end of the shortest column is where that column's lowest card really ends.
+
+## Other rules
+- Of several equally high places, a card takes the leftmost. But if the shortest column has fallen
+  so far behind that a card at its end would be too far from its turn, a place that covers that
+  column comes first. That keeps the shortest column growing in a feed that has only wide cards.

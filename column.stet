@@ -32,6 +32,18 @@ pub fn Column.occupy(edit self, top: Int, bottom: Int) {
   if hole.top < top { @holes.insert(at, Hole { top: hole.top, bottom: top }) }
 }
 
+// Returns the index of the column that ends highest, and the first if there's a tie.
+pub fn shortest(columns: [Column]) -> Int {
+  require not columns.is_empty()
+
+  var best = 0
+  for index, column in columns {
+    if column.end < columns[best].end { best = index }
+  }
+
+  best
+}
+
 // Returns the y at which a card would be below every card in these columns.
 pub fn tallest_end(columns: [Column]) -> Int {
   var end = 0

@@ -3,7 +3,7 @@
 
 pub module
 
-import ./column { Column, first_shared_fit, tallest_end }
+import ./column { Column, first_shared_fit, shortest, tallest_end }
 import ./grid { Grid }
 
 // From 1 to 2^24 pixels. `Length.of(n)` is none for any other number.
@@ -71,11 +71,7 @@ pub fn Layout.append(edit self, cards: [Card]) {
 
 // Returns the y at which the shortest column ends, which is 0 while any column is empty. Load more
 // cards when the bottom of the screen comes near it.
-pub fn Layout.shortest_column_end(self) -> Int {
-  var end = @columns[0].end
-  for column in @columns { end = min(end, column.end) }
-  @without_gap(end)
-}
+pub fn Layout.shortest_column_end(self) -> Int { @without_gap(@columns[shortest(@columns)].end) }
 
 // Returns the y at which the tallest column ends, which is the height to give the container.
 pub fn Layout.height(self) -> Int { @without_gap(tallest_end(@columns)) }
@@ -95,18 +91,29 @@ fn Layout.add(edit self, card: Card) {
   @positions.push(position)
 }
 
-// Returns the highest place for a card, and the leftmost if several are equally high.
+// Returns the highest place for a card. Of several that are equally high, it's the leftmost one
+// that covers a stranded column, or else just the leftmost.
 fn Layout.position_for(self, card: Card) -> Position {
   span = min(card.span, @grid.column_count)
   rows = card.height + @grid.gap
+  stranded = @stranded_column()
   var column = 0, y = @highest_y(0, span, rows)
   for other in 1..=@grid.column_count - span {
     other_y = @highest_y(other, span, rows)
-    if other_y < y { (column, y) = (other, other_y) }
+    wins_tie = stranded is some(at) and column + span <= at and other <= at < other + span
+    if other_y < y or (other_y == y and wins_tie) { (column, y) = (other, other_y) }
   }
 
   x = @grid.left_of(column)
   Position { x, y, width: @grid.width_of(span), height: card.height, column, span }
+}
+
+// Returns the shortest column, if its end has fallen out of reach. Without this, a run of wide
+// cards would pile up beside it, and a caller who loads until the shortest column grows would never
+// stop.
+fn Layout.stranded_column(self) -> Int? {
+  column = shortest(@columns)
+  if @columns[column].end < @reach(column) { column } else { none }
 }
 
 // Returns the highest that a card can go if it starts in this column. It may always go below the

@@ -112,3 +112,17 @@ test "the lower part of a hole is used if its top is too far from the card's tur
   )
   expect on_left.places()[3..] == [(2, 50), (0, 200), (0, 51)]
 }
+
+test "a run of wide cards moves over once the column beside it is out of reach" {
+  layout = laid_out(3, List.filled(5, wide(100)), max_distance: 1)
+  expect layout.places() == [(0, 0), (0, 100), (0, 200), (1, 300), (0, 400)]
+  expect layout.shortest_column_end() == 400
+}
+
+test "the shortest column keeps up in a feed that has only wide cards" {
+  columns = each(2..10)
+  max_distance = each(0, 1, 12)
+  layout =
+    laid_out(columns, List.filled(300, wide(100, span: each(2..6))), max_distance: max_distance)
+  expect layout.height() - layout.shortest_column_end() <= (max_distance + columns) * 100
+}

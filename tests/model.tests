@@ -19,19 +19,35 @@ fn is_allowed(rules: Rules, placed: [Spot], spot: Spot) -> Bool {
   below = neighbors.count(other => spot.y + spot.height + rules.gap <= other.y)
   if above + below < neighbors.size { return false }
 
-  passed = placed.count(other => (spot.y, spot.column) < (other.y, other.column))
-  below == 0 or passed <= rules.max_distance
+  below == 0 or cards_read_after(placed, spot.y, spot.column) <= rules.max_distance
+}
+
+fn cards_read_after(placed: [Spot], y: Int, column: Int) -> Int {
+  placed.count(other => (y, column) <= (other.y, other.column))
 }
 
 fn next_spot(rules: Rules, placed: [Spot], card: Card) -> Spot {
   span = min(card.span, rules.columns)
+  ends = List.filled_by(rules.columns, column => column_end(placed, column))
+  shortest = ends.find_min_by(end => end) else panic("there's a column")
+  next_y = if ends[shortest] == 0 { 0 } else { ends[shortest] + rules.gap }
+  is_stranded = cards_read_after(placed, next_y, shortest) > rules.max_distance
+
   var y = 0
   loop {
-    for column in 0..=rules.columns - span {
-      spot = Spot { column, span, y, height: card.height }
-      if is_allowed(rules, placed, spot) { return spot }
+    row = List.filled_by(rules.columns - span + 1, column => Spot {
+      column,
+      span,
+      y,
+      height: card.height,
+    })
+
+    allowed = row.filter(spot => is_allowed(rules, placed, spot))
+    if is_stranded and allowed.first_where(spot => spot.covers(shortest)) is some(spot) {
+      return spot
     }
 
+    if allowed.first() is some(spot) { return spot }
     y += 1
   }
 }

@@ -3,13 +3,32 @@
 // The rows from `top` up to but not including `bottom`.
 data Hole { top: Int, bottom: Int }
 
-// The holes are in order from the top, with a card between each two.
 pub type Column { holes: List<Hole>, pub readonly end: Int }
+  claim @end >= 0
+  claim every hole in @holes { 0 <= hole.top < hole.bottom < @end }
 
-pub fn Column.new() -> Column { Column { holes: [], end: 0 } }
+  // The holes are in order from the top, with a card between each two.
+  claim every j in 0..@holes.size {
+    every i in 0..j { @holes[i].bottom < @holes[j].top }
+  }
+
+// Whether all the rows from `top` up to `bottom` are free.
+pub spec fn Column.has_room(self, top: Int, bottom: Int) -> Bool {
+  top >= @end or any hole in @holes { hole.top <= top and bottom <= hole.bottom }
+}
+
+pub fn Column.new() -> Column {
+  claim result.end == 0
+
+  Column { holes: [], end: 0 }
+}
 
 // Returns the first y, at or below `from`, where there's room for this many rows.
 pub fn Column.first_fit(self, from: Int, rows: Int) -> Int {
+  require rows > 0
+  claim from <= result <= max(@end, from) and @has_room(result, result + rows)
+  claim every y in from..result { not @has_room(y, y + rows) }
+
   start = @holes.partition_point(hole => hole.bottom - rows < from)
   for hole in @holes[start..] {
     if hole.bottom - hole.top >= rows { return max(hole.top, from) }
@@ -20,6 +39,14 @@ pub fn Column.first_fit(self, from: Int, rows: Int) -> Int {
 
 // Takes some rows that are free. If they're below the end, the space that they skip becomes a hole.
 pub fn Column.occupy(edit self, top: Int, bottom: Int) {
+  proved require top < bottom and @has_room(top, bottom)
+  claim @end == max(old @end, bottom)
+  claim every a: Int, b: Int {
+    if a < b {
+      @has_room(a, b) == ((old self).has_room(a, b) and (b <= top or bottom <= a))
+    }
+  }
+
   if top >= @end {
     if top > @end { @holes.push(Hole { top: @end, bottom: top }) }
     @end = bottom
@@ -28,13 +55,28 @@ pub fn Column.occupy(edit self, top: Int, bottom: Int) {
 
   at = @holes.partition_point(hole => hole.bottom < bottom)
   hole = @holes.remove(at)
+  prove hole.top <= top and bottom <= hole.bottom
+  prove every other in @holes { other.bottom < hole.top or hole.bottom < other.top }
+  prove every other in old @holes { other == hole or @holes.has(other) }
+  prove every other in @holes { (old @holes).has(other) }
+  spec others = @holes
   if bottom < hole.bottom { @holes.insert(at, Hole { top: bottom, bottom: hole.bottom }) }
   if hole.top < top { @holes.insert(at, Hole { top: hole.top, bottom: top }) }
+  prove every other in others { @holes.has(other) }
+  prove if bottom < hole.bottom { @holes.has(Hole { top: bottom, bottom: hole.bottom }) }
+  prove if hole.top < top { @holes.has(Hole { top: hole.top, bottom: top }) }
+  prove every other in @holes {
+    others.has(other)
+      or other == Hole { top: bottom, bottom: hole.bottom }
+      or other == Hole { top: hole.top, bottom: top }
+  }
 }
 
 // Returns the index of the column that ends highest, and the first if there's a tie.
 pub fn shortest(columns: [Column]) -> Int {
   require not columns.is_empty()
+  claim 0 <= result < columns.size
+  claim every column in columns { columns[result].end <= column.end }
 
   var best = 0
   for index, column in columns {
@@ -46,6 +88,9 @@ pub fn shortest(columns: [Column]) -> Int {
 
 // Returns the y at which a card would be below every card in these columns.
 pub fn tallest_end(columns: [Column]) -> Int {
+  claim every column in columns { column.end <= result }
+  claim result == 0 or any column in columns { column.end == result }
+
   var end = 0
   for column in columns { end = max(end, column.end) }
   end
@@ -53,10 +98,21 @@ pub fn tallest_end(columns: [Column]) -> Int {
 
 // Returns the first y, at or below `from`, where all of the columns have room for this many rows.
 pub fn first_shared_fit(columns: [Column], from: Int, rows: Int) -> Int {
+  require rows > 0
+  claim result >= from and all_have_room(columns, result, result + rows)
+  claim every y in from..result { not all_have_room(columns, y, y + rows) }
+  claim terminates
+
   var y = from
   loop {
+    decreases max(tallest_end(columns), from) - y
+
     start = y
     for column in columns { y = column.first_fit(y, rows) }
     if y == start { return y }
   }
+}
+
+pub spec fn all_have_room(columns: [Column], top: Int, bottom: Int) -> Bool {
+  every column in columns { column.has_room(top, bottom) }
 }

@@ -17,8 +17,18 @@ pub spec fn Column.has_room(self, top: Int, bottom: Int) -> Bool {
   top >= @end or any hole in @holes { hole.top <= top and bottom <= hole.bottom }
 }
 
+// Whether this is `before` with just these rows taken.
+pub spec fn Column.is_after_taking(self, before: Column, top: Int, bottom: Int) -> Bool {
+  @end == max(before.end, bottom) and every a: Int, b: Int {
+    if a < b {
+      @has_room(a, b) == (before.has_room(a, b) and (b <= top or bottom <= a))
+    }
+  }
+}
+
 pub fn Column.new() -> Column {
   claim result.end == 0
+  claim every top: Int, bottom: Int { result.has_room(top, bottom) == (top >= 0) }
 
   Column { holes: [], end: 0 }
 }
@@ -40,12 +50,7 @@ pub fn Column.first_fit(self, from: Int, rows: Int) -> Int {
 // Takes some rows that are free. If they're below the end, the space that they skip becomes a hole.
 pub fn Column.occupy(edit self, top: Int, bottom: Int) {
   proved require top < bottom and @has_room(top, bottom)
-  claim @end == max(old @end, bottom)
-  claim every a: Int, b: Int {
-    if a < b {
-      @has_room(a, b) == ((old self).has_room(a, b) and (b <= top or bottom <= a))
-    }
-  }
+  claim @is_after_taking(old self, top, bottom)
 
   if top >= @end {
     if top > @end { @holes.push(Hole { top: @end, bottom: top }) }
@@ -69,6 +74,33 @@ pub fn Column.occupy(edit self, top: Int, bottom: Int) {
     others.has(other)
       or other == Hole { top: bottom, bottom: hole.bottom }
       or other == Hole { top: hole.top, bottom: top }
+  }
+}
+
+// Takes the same free rows in `span` columns, starting at `first`.
+pub fn occupy_all(edit columns: List<Column>, first: Size, span: Int, top: Int, bottom: Int) {
+  proved require 0 <= span <= columns.size - first and top < bottom
+  proved require every c in first..first + span { columns[c].has_room(top, bottom) }
+  claim columns.size == old columns.size
+  claim every c in 0..columns.size {
+    if first <= c < first + span {
+      columns[c].is_after_taking((old columns)[c], top, bottom)
+    } else {
+      columns[c] == (old columns)[c]
+    }
+  }
+
+  for column in first..first + span {
+    invariant columns.size == old columns.size
+    invariant every c in 0..columns.size {
+      if first <= c < column {
+        columns[c].is_after_taking((old columns)[c], top, bottom)
+      } else {
+        columns[c] == (old columns)[c]
+      }
+    }
+
+    columns[column].occupy(top, bottom)
   }
 }
 

@@ -3,7 +3,7 @@
 
 pub module
 
-import ./column { Column, first_shared_fit, shortest, tallest_end }
+import ./column { Column, first_shared_fit, occupy_all, shortest, tallest_end }
 import ./grid { Grid }
 
 // From 1 to 2^24 pixels. `Length.of(n)` is none for any other number.
@@ -52,6 +52,24 @@ pub type Layout {
   // the middle, but earlier cards keep their order.
   pub readonly reading_order: List<Size>,
 }
+  // Cards never overlap, and never stick out of the container.
+  claim every j in 0..@positions.size {
+    every i in 0..j { @positions[i].is_apart_from(@positions[j], @grid.gap) }
+  }
+  claim every p in @positions { p.y >= 0 and p.x >= 0 and p.x + p.width <= @grid.width }
+
+  claim every p in @positions { p.is_on(@grid) }
+  claim @columns.size == @grid.column_count
+
+  // The columns know exactly which rows the cards have left free.
+  claim every c in 0..@columns.size {
+    every top: Int, bottom: Int {
+      if 0 <= top < bottom {
+        @columns[c].has_room(top, bottom)
+          == every p in @positions { p.leaves_free(c, top, bottom, @grid.gap) }
+      }
+    }
+  }
 
 pub fn Layout.new(options: Options) -> Layout {
   grid = Grid.new(options.width, options.min_column_width, options.gap)
@@ -66,7 +84,25 @@ pub fn Layout.card_width(self, span: Span) -> Int { @grid.width_of(min(span, @gr
 
 // Places a batch of cards. Their positions go on the end of `positions`.
 pub fn Layout.append(edit self, cards: [Card]) {
-  for card in cards { @add(card) }
+  // No earlier card moves, and each new one gets a rectangle of the size that it asked for.
+  claim (old @positions).is_prefix_of(@positions)
+  claim @positions.size == old @positions.size + cards.size
+  claim every i, card in cards {
+    @positions[old @positions.size + i].is_sized_for(card, @grid)
+  }
+
+  claim @grid == old @grid and @max_distance == old @max_distance
+
+  for at, card in cards {
+    invariant @grid == old @grid and @max_distance == old @max_distance
+    invariant (old @positions).is_prefix_of(@positions)
+      and @positions.size == old @positions.size + at
+    invariant every i in 0..at {
+      @positions[old @positions.size + i].is_sized_for(cards[i], @grid)
+    }
+
+    @add(card)
+  }
 }
 
 // Returns the y at which the shortest column ends, which is 0 while any column is empty. Load more
@@ -81,10 +117,17 @@ fn Layout.without_gap(self, end: Int) -> Int {
 }
 
 fn Layout.add(edit self, card: Card) {
+  claim @grid == old @grid and @max_distance == old @max_distance
+  claim @positions.size == old @positions.size + 1 and (old @positions).is_prefix_of(@positions)
+  claim @positions[old @positions.size].is_sized_for(card, @grid)
+
   position = @position_for(card)
-  for column in position.column..position.column + position.span {
-    @columns[column].occupy(position.y, position.y + position.height + @grid.gap)
+  bottom = position.y + position.height + @grid.gap
+  prove every p in @positions { p.is_apart_from(position, @grid.gap) } by {
+    keeps_apart(self, p, position)
   }
+
+  occupy_all(edit @columns, position.column, position.span, position.y, bottom)
 
   rank = @reading_order.partition_point(index => @positions[index].is_read_before(position))
   @reading_order.insert(rank, @positions.size)
@@ -94,11 +137,18 @@ fn Layout.add(edit self, card: Card) {
 // Returns the highest place for a card. Of several that are equally high, it's the leftmost one
 // that covers a stranded column, or else just the leftmost.
 fn Layout.position_for(self, card: Card) -> Position {
+  claim result.y >= 0 and result.is_on(@grid) and result.is_sized_for(card, @grid)
+  claim @has_room(result.column, result.span, result.y, card.height + @grid.gap)
+
   span = min(card.span, @grid.column_count)
   rows = card.height + @grid.gap
   stranded = @stranded_column()
   var column = 0, y = @highest_y(0, span, rows)
   for other in 1..=@grid.column_count - span {
+    invariant 0 <= column <= @grid.column_count - span
+      and y >= 0
+      and @has_room(column, span, y, rows)
+
     other_y = @highest_y(other, span, rows)
     wins_tie = stranded is some(at) and column + span <= at and other <= at < other + span
     if other_y < y or (other_y == y and wins_tie) { (column, y) = (other, other_y) }
@@ -119,6 +169,9 @@ fn Layout.stranded_column(self) -> Int? {
 // Returns the highest that a card can go if it starts in this column. It may always go below the
 // cards in its columns, but it only goes in a hole that's within reach.
 fn Layout.highest_y(self, column: Int, span: Int, rows: Int) -> Int {
+  require 0 <= column and 1 <= span <= @columns.size - column and rows > 0
+  claim result >= 0 and @has_room(column, span, result, rows)
+
   covered = @columns[column..column + span]
   first_shared_fit(covered, min(@reach(column), tallest_end(covered)), rows)
 }
@@ -129,4 +182,52 @@ fn Layout.reach(self, column: Int) -> Int {
   if @reading_order.size <= @max_distance { return 0 }
   barrier = @positions[@reading_order[@reading_order.size - @max_distance - 1]]
   if column > barrier.column { barrier.y } else { barrier.y + 1 }
+}
+
+// The claims above are written in terms of these definitions, which are never compiled.
+
+spec fn Position.covers(self, column: Int) -> Bool { @column <= column < @column + @span }
+
+// Whether two rectangles are at least a gap apart, either across or down.
+pub spec fn Position.is_apart_from(self, other: Position, gap: Int) -> Bool {
+  @x + @width + gap <= other.x
+    or other.x + other.width + gap <= @x
+    or @y + @height + gap <= other.y
+    or other.y + other.height + gap <= @y
+}
+
+// Whether a card and the gap below it keep out of some rows of a column.
+spec fn Position.leaves_free(self, column: Int, top: Int, bottom: Int, gap: Int) -> Bool {
+  not @covers(column) or bottom <= @y or @y + @height + gap <= top
+}
+
+// Whether a card's pixels are those of the columns that it says it covers.
+spec fn Position.is_on(self, grid: Grid) -> Bool {
+  pitch = grid.column_width + grid.gap
+  @column + @span <= grid.column_count
+    and @x == @column * pitch
+    and @width == @span * pitch - grid.gap
+}
+
+spec fn Position.is_sized_for(self, card: Card, grid: Grid) -> Bool {
+  @height == card.height and @span == min(card.span, grid.column_count)
+}
+
+spec fn Layout.has_room(self, column: Int, span: Int, y: Int, rows: Int) -> Bool {
+  every c in column..column + span { 0 <= c < @columns.size and @columns[c].has_room(y, y + rows) }
+}
+
+// A card that has room in its columns is apart from each earlier one, in pixels.
+proof fn keeps_apart(layout: Layout, earlier: Position, new: Position) {
+  require layout.positions.has(earlier), new.is_on(layout.grid), new.y >= 0
+  require layout.has_room(new.column, new.span, new.y, new.height + layout.grid.gap)
+  require new.y + new.height + layout.grid.gap <= Int.max_value()
+  claim earlier.is_apart_from(new, layout.grid.gap)
+
+  column = max(earlier.column, new.column)
+  bottom = new.y + new.height + layout.grid.gap
+  if new.covers(column) {
+    prove layout.columns[column].has_room(new.y, bottom)
+    prove earlier.leaves_free(column, new.y, bottom, layout.grid.gap)
+  }
 }

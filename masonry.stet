@@ -58,6 +58,26 @@ pub type Layout {
   }
   claim every p in @positions { p.y >= 0 and p.x >= 0 and p.x + p.width <= @grid.width }
 
+  // The reading order has every card once, from top to bottom and then from left to right.
+  claim @reading_order.size == @positions.size
+  claim every turn in @reading_order { turn < @positions.size }
+  claim every turn in 0..@positions.size { @reading_order.has(turn) }
+  claim every j in 0..@reading_order.size {
+    every i in 0..j {
+      @positions[@reading_order[i]].precedes(
+        @positions[@reading_order[j]].y,
+        @positions[@reading_order[j]].column,
+      )
+    }
+  }
+
+  // A card that went in above an earlier one isn't read too far ahead of its turn.
+  claim every rank, turn in @reading_order {
+    every earlier in 0..turn {
+      if @positions[earlier].is_below(@positions[turn]) { turn - rank <= @max_distance }
+    }
+  }
+
   claim every p in @positions { p.is_on(@grid) }
   claim @columns.size == @grid.column_count
 
@@ -71,7 +91,21 @@ pub type Layout {
     }
   }
 
+  // Each column ends a gap below its lowest card.
+  claim every c, column in @columns {
+    every p in @positions {
+      if p.covers(c) { p.y + p.height + @grid.gap <= column.end }
+    }
+  }
+  claim every c, column in @columns {
+    column.end == 0
+      or any p in @positions { p.covers(c) and p.y + p.height + @grid.gap == column.end }
+  }
+
 pub fn Layout.new(options: Options) -> Layout {
+  claim result.positions.is_empty() and result.max_distance == options.max_distance
+  claim result.grid == Grid.new(options.width, options.min_column_width, options.gap)
+
   grid = Grid.new(options.width, options.min_column_width, options.gap)
   columns = List.filled(grid.column_count, Column.new())
   Layout { grid, max_distance: options.max_distance, columns, positions: [], reading_order: [] }
@@ -107,10 +141,33 @@ pub fn Layout.append(edit self, cards: [Card]) {
 
 // Returns the y at which the shortest column ends, which is 0 while any column is empty. Load more
 // cards when the bottom of the screen comes near it.
-pub fn Layout.shortest_column_end(self) -> Int { @without_gap(@columns[shortest(@columns)].end) }
+pub fn Layout.shortest_column_end(self) -> Int {
+  // Every column has a card that reaches this far, and one column has no card that goes further.
+  claim result >= 0
+  claim result == 0 or every c in 0..@column_count() {
+    any p in @positions { p.covers(c) and p.y + p.height >= result }
+  }
+
+  claim any c in 0..@column_count() {
+    every p in @positions {
+      if p.covers(c) { p.y + p.height <= result }
+    }
+  }
+
+  @without_gap(@columns[shortest(@columns)].end)
+}
 
 // Returns the y at which the tallest column ends, which is the height to give the container.
-pub fn Layout.height(self) -> Int { @without_gap(tallest_end(@columns)) }
+pub fn Layout.height(self) -> Int {
+  claim every p in @positions { p.y + p.height <= result }
+  claim result == 0 or any p in @positions { p.y + p.height == result }
+
+  prove every p in @positions {
+    p.covers(p.column) and p.y + p.height + @grid.gap <= @columns[p.column].end
+  }
+
+  @without_gap(tallest_end(@columns))
+}
 
 fn Layout.without_gap(self, end: Int) -> Int {
   if end == 0 { 0 } else { end - @grid.gap }
@@ -123,6 +180,13 @@ fn Layout.add(edit self, card: Card) {
 
   position = @position_for(card)
   bottom = position.y + position.height + @grid.gap
+  prove every p in @positions {
+    if p.is_below(position) { @is_near_turn(position.column, position.y) }
+  } by {
+    prove p.covers(max(p.column, position.column))
+    prove @columns[max(p.column, position.column)].end > position.y
+  }
+
   prove every p in @positions { p.is_apart_from(position, @grid.gap) } by {
     keeps_apart(self, p, position)
   }
@@ -137,17 +201,15 @@ fn Layout.add(edit self, card: Card) {
 // Returns the highest place for a card. Of several that are equally high, it's the leftmost one
 // that covers a stranded column, or else just the leftmost.
 fn Layout.position_for(self, card: Card) -> Position {
-  claim result.y >= 0 and result.is_on(@grid) and result.is_sized_for(card, @grid)
-  claim @has_room(result.column, result.span, result.y, card.height + @grid.gap)
+  claim result.is_on(@grid) and result.is_sized_for(card, @grid)
+  claim @accepts(result.column, result.span, result.y, card.height + @grid.gap)
 
   span = min(card.span, @grid.column_count)
   rows = card.height + @grid.gap
   stranded = @stranded_column()
   var column = 0, y = @highest_y(0, span, rows)
   for other in 1..=@grid.column_count - span {
-    invariant 0 <= column <= @grid.column_count - span
-      and y >= 0
-      and @has_room(column, span, y, rows)
+    invariant 0 <= column <= @grid.column_count - span and @accepts(column, span, y, rows)
 
     other_y = @highest_y(other, span, rows)
     wins_tie = stranded is some(at) and column + span <= at and other <= at < other + span
@@ -170,7 +232,7 @@ fn Layout.stranded_column(self) -> Int? {
 // cards in its columns, but it only goes in a hole that's within reach.
 fn Layout.highest_y(self, column: Int, span: Int, rows: Int) -> Int {
   require 0 <= column and 1 <= span <= @columns.size - column and rows > 0
-  claim result >= 0 and @has_room(column, span, result, rows)
+  claim @accepts(column, span, result, rows)
 
   covered = @columns[column..column + span]
   first_shared_fit(covered, min(@reach(column), tallest_end(covered)), rows)
@@ -179,6 +241,11 @@ fn Layout.highest_y(self, column: Int, span: Int, rows: Int) -> Int {
 // Returns the first y at which the next card, if it starts in this column, is close enough to its
 // turn. From there on, it's read after all but `max_distance` of the earlier cards.
 fn Layout.reach(self, column: Int) -> Int {
+  claim result >= 0
+  claim every y: Int {
+    if y >= 0 { @is_near_turn(column, y) == (y >= result) }
+  }
+
   if @reading_order.size <= @max_distance { return 0 }
   barrier = @positions[@reading_order[@reading_order.size - @max_distance - 1]]
   if column > barrier.column { barrier.y } else { barrier.y + 1 }
@@ -187,6 +254,16 @@ fn Layout.reach(self, column: Int) -> Int {
 // The claims above are written in terms of these definitions, which are never compiled.
 
 spec fn Position.covers(self, column: Int) -> Bool { @column <= column < @column + @span }
+
+// Whether a card is above a point, or level with it and to its left.
+spec fn Position.precedes(self, y: Int, column: Int) -> Bool {
+  @y < y or (@y == y and @column < column)
+}
+
+// Whether a card starts lower than another, in a column that they share.
+spec fn Position.is_below(self, other: Position) -> Bool {
+  @y > other.y and @column < other.column + other.span and other.column < @column + @span
+}
 
 // Whether two rectangles are at least a gap apart, either across or down.
 pub spec fn Position.is_apart_from(self, other: Position, gap: Int) -> Bool {
@@ -211,6 +288,24 @@ spec fn Position.is_on(self, grid: Grid) -> Bool {
 
 spec fn Position.is_sized_for(self, card: Card, grid: Grid) -> Bool {
   @height == card.height and @span == min(card.span, grid.column_count)
+}
+
+// Whether a card that went here next would be read at most `max_distance` places ahead of its turn.
+spec fn Layout.is_near_turn(self, column: Int, y: Int) -> Bool {
+  every rank in 0..@reading_order.size - @max_distance {
+    @positions[@reading_order[rank]].precedes(y, column)
+  }
+}
+
+spec fn Layout.is_past_ends(self, column: Int, span: Int, y: Int) -> Bool {
+  every c in column..column + span { 0 <= c < @columns.size and @columns[c].end <= y }
+}
+
+// Whether a card may go here, going by what the columns have recorded.
+spec fn Layout.accepts(self, column: Int, span: Int, y: Int, rows: Int) -> Bool {
+  y >= 0
+    and @has_room(column, span, y, rows)
+    and (@is_past_ends(column, span, y) or @is_near_turn(column, y))
 }
 
 spec fn Layout.has_room(self, column: Int, span: Int, y: Int, rows: Int) -> Bool {

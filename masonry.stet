@@ -178,6 +178,9 @@ fn Layout.add(edit self, card: Card) {
   claim @positions.size == old @positions.size + 1 and (old @positions).is_prefix_of(@positions)
   claim @positions[old @positions.size].is_sized_for(card, @grid)
 
+  // The card takes a place that the rules allow, and they allow none that's higher.
+  claim (old self).is_highest_allowed(@positions[old @positions.size])
+
   position = @position_for(card)
   bottom = position.y + position.height + @grid.gap
   prove every p in @positions {
@@ -185,6 +188,15 @@ fn Layout.add(edit self, card: Card) {
   } by {
     prove p.covers(max(p.column, position.column))
     prove @columns[max(p.column, position.column)].end > position.y
+  }
+
+  prove every column: Int, y: Int {
+    if y <= position.y {
+      @allows(column, position.span, y, card.height)
+        == @accepts(column, position.span, y, card.height + @grid.gap)
+    }
+  } by {
+    accepts_what_is_allowed(self, column, position.span, y, card.height)
   }
 
   prove every p in @positions { p.is_apart_from(position, @grid.gap) } by {
@@ -203,12 +215,21 @@ fn Layout.add(edit self, card: Card) {
 fn Layout.position_for(self, card: Card) -> Position {
   claim result.is_on(@grid) and result.is_sized_for(card, @grid)
   claim @accepts(result.column, result.span, result.y, card.height + @grid.gap)
+  claim every column: Int, y: Int {
+    if y < result.y {
+      not @accepts(column, result.span, y, card.height + @grid.gap)
+    }
+  }
 
   span = min(card.span, @grid.column_count)
   rows = card.height + @grid.gap
   stranded = @stranded_column()
   var column = 0, y = @highest_y(0, span, rows)
-  for other in 1..=@grid.column_count - span {
+  for other in 1..@grid.column_count - span + 1 {
+    invariant every tried in 0..other {
+      every higher in 0..y { not @accepts(tried, span, higher, rows) }
+    }
+
     invariant 0 <= column <= @grid.column_count - span and @accepts(column, span, y, rows)
 
     other_y = @highest_y(other, span, rows)
@@ -233,6 +254,7 @@ fn Layout.stranded_column(self) -> Int? {
 fn Layout.highest_y(self, column: Int, span: Int, rows: Int) -> Int {
   require 0 <= column and 1 <= span <= @columns.size - column and rows > 0
   claim @accepts(column, span, result, rows)
+  claim every y in 0..result { not @accepts(column, span, y, rows) }
 
   covered = @columns[column..column + span]
   first_shared_fit(covered, min(@reach(column), tallest_end(covered)), rows)
@@ -260,9 +282,14 @@ spec fn Position.precedes(self, y: Int, column: Int) -> Bool {
   @y < y or (@y == y and @column < column)
 }
 
+// Whether a card is in any of `span` columns, starting at `first`.
+spec fn Position.meets(self, first: Int, span: Int) -> Bool {
+  @column < first + span and first < @column + @span
+}
+
 // Whether a card starts lower than another, in a column that they share.
 spec fn Position.is_below(self, other: Position) -> Bool {
-  @y > other.y and @column < other.column + other.span and other.column < @column + @span
+  @meets(other.column, other.span) and @y > other.y
 }
 
 // Whether two rectangles are at least a gap apart, either across or down.
@@ -297,6 +324,27 @@ spec fn Layout.is_near_turn(self, column: Int, y: Int) -> Bool {
   }
 }
 
+// Whether the rules let a card go here next, going only by the cards that are shown. It has to be
+// clear of them, and near its turn unless it's below all of those in its columns.
+spec fn Layout.allows(self, column: Int, span: Int, y: Int, height: Int) -> Bool {
+  gap = @grid.gap
+  is_clear = every p in @positions {
+    not p.meets(column, span) or p.y + p.height + gap <= y or y + height + gap <= p.y
+  }
+
+  is_in_hole = any p in @positions { p.meets(column, span) and p.y > y }
+  y >= 0
+    and 0 <= column <= @grid.column_count - span
+    and is_clear
+    and (not is_in_hole or @is_near_turn(column, y))
+}
+
+spec fn Layout.is_highest_allowed(self, p: Position) -> Bool {
+  @allows(p.column, p.span, p.y, p.height) and every column: Int, y: Int {
+    if y < p.y { not @allows(column, p.span, y, p.height) }
+  }
+}
+
 spec fn Layout.is_past_ends(self, column: Int, span: Int, y: Int) -> Bool {
   every c in column..column + span { 0 <= c < @columns.size and @columns[c].end <= y }
 }
@@ -324,5 +372,38 @@ proof fn keeps_apart(layout: Layout, earlier: Position, new: Position) {
   if new.covers(column) {
     prove layout.columns[column].has_room(new.y, bottom)
     prove earlier.leaves_free(column, new.y, bottom, layout.grid.gap)
+  }
+}
+
+// What the columns have recorded gives the same verdict as the cards themselves.
+proof fn accepts_what_is_allowed(layout: Layout, column: Int, span: Int, y: Int, height: Int) {
+  require span >= 1, height >= 1, y + height + layout.grid.gap <= Int.max_value()
+  claim layout.allows(column, span, y, height)
+    == layout.accepts(column, span, y, height + layout.grid.gap)
+
+  gap = layout.grid.gap
+  bottom = y + height + gap
+  if layout.accepts(column, span, y, height + gap) {
+    prove layout.columns[column].has_room(y, bottom)
+      and layout.columns[column + span - 1].has_room(y, bottom)
+    prove every p in layout.positions {
+      if p.meets(column, span) {
+        (p.y + p.height + gap <= y or bottom <= p.y)
+          and (p.y <= y or not layout.is_past_ends(column, span, y))
+      }
+    } by {
+      prove layout.columns[max(p.column, column)].has_room(y, bottom)
+      prove p.covers(max(p.column, column)) and p.leaves_free(max(p.column, column), y, bottom, gap)
+    }
+  }
+
+  if layout.allows(column, span, y, height) {
+    prove every c in column..column + span { layout.columns[c].has_room(y, bottom) } by {
+      prove every p in layout.positions { p.leaves_free(c, y, bottom, gap) }
+    }
+
+    if not layout.is_near_turn(column, y) {
+      prove every c in column..column + span { layout.columns[c].end <= y }
+    }
   }
 }

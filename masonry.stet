@@ -127,7 +127,12 @@ pub fn Layout.append(edit self, cards: [Card]) {
 
   claim @grid == old @grid and @max_distance == old @max_distance
 
+  // It's the same as adding the cards one at a time. proved.stet draws the rule on batches from
+  // this.
+  claim identical(some(self), (old self).after_each(cards))
+
   for at, card in cards {
+    invariant identical(some(self), (old self).after_each(cards[..at]))
     invariant @grid == old @grid and @max_distance == old @max_distance
     invariant (old @positions).is_prefix_of(@positions)
       and @positions.size == old @positions.size + at
@@ -273,7 +278,20 @@ fn Layout.reach(self, column: Int) -> Int {
   if column > barrier.column { barrier.y } else { barrier.y + 1 }
 }
 
+// Only claims call this. It's optional so that a proof can read none as a call that didn't return.
+fn Layout.with_card(self, card: Card) -> Layout? {
+  var next = copy self
+  next.add(card)
+  next
+}
+
 // The claims above are written in terms of these definitions, which are never compiled.
+
+// The layout after some cards have been added one at a time.
+pub spec fn Layout.after_each(self, cards: [Card]) -> Layout? {
+  last = cards.last() else return self
+  (try @after_each(cards[..cards.size - 1])).with_card(last)
+}
 
 spec fn Position.covers(self, column: Int) -> Bool { @column <= column < @column + @span }
 

@@ -3,6 +3,8 @@
 
 pub module
 
+must only panic explicitly
+
 import ./column { Column, first_shared_fit, occupy_all, shortest, tallest_end }
 import ./grid { Grid }
 
@@ -118,6 +120,8 @@ pub fn Layout.card_width(self, span: Span) -> Int { @grid.width_of(min(span, @gr
 
 // Places a batch of cards. Their positions go on the end of `positions`.
 pub fn Layout.append(edit self, cards: [Card]) {
+  claim terminates
+
   // No earlier card moves, and each new one gets a rectangle of the size that it asked for.
   claim (old @positions).is_prefix_of(@positions)
   claim @positions.size == old @positions.size + cards.size
@@ -175,6 +179,8 @@ pub fn Layout.height(self) -> Int {
 }
 
 fn Layout.without_gap(self, end: Int) -> Int {
+  require end >= 0
+
   if end == 0 { 0 } else { end - @grid.gap }
 }
 
@@ -187,7 +193,8 @@ fn Layout.add(edit self, card: Card) {
   claim (old self).is_highest_allowed(@positions[old @positions.size])
 
   position = @position_for(card)
-  bottom = position.y + position.height + @grid.gap
+  bottom =
+    position.y.checked_add(card.height + @grid.gap) else panic("a layout is under 2^63 pixels tall")
   prove every p in @positions {
     if p.is_below(position) { @is_near_turn(position.column, position.y) }
   } by {
@@ -275,6 +282,7 @@ fn Layout.reach(self, column: Int) -> Int {
 
   if @reading_order.size <= @max_distance { return 0 }
   barrier = @positions[@reading_order[@reading_order.size - @max_distance - 1]]
+  prove barrier.covers(barrier.column) and barrier.y < @columns[barrier.column].end
   if column > barrier.column { barrier.y } else { barrier.y + 1 }
 }
 

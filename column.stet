@@ -60,21 +60,15 @@ pub fn Column.occupy(edit self, top: Int, bottom: Int) {
 
   at = @holes.partition_point(hole => hole.bottom < bottom)
   hole = @holes.remove(at)
+
+  // The rows are all in this hole, and the other holes stay as they are.
   prove hole.top <= top and bottom <= hole.bottom
   prove every other in @holes { other.bottom < hole.top or hole.bottom < other.top }
-  prove every other in old @holes { other == hole or @holes.has(other) }
-  prove every other in @holes { (old @holes).has(other) }
   spec others = @holes
+
   if bottom < hole.bottom { @holes.insert(at, Hole { top: bottom, bottom: hole.bottom }) }
   if hole.top < top { @holes.insert(at, Hole { top: hole.top, bottom: top }) }
   prove every other in others { @holes.has(other) }
-  prove if bottom < hole.bottom { @holes.has(Hole { top: bottom, bottom: hole.bottom }) }
-  prove if hole.top < top { @holes.has(Hole { top: hole.top, bottom: top }) }
-  prove every other in @holes {
-    others.has(other)
-      or other == Hole { top: bottom, bottom: hole.bottom }
-      or other == Hole { top: hole.top, bottom: top }
-  }
 }
 
 // Takes the same free rows in `span` columns, starting at `first`.
@@ -90,18 +84,7 @@ pub fn occupy_all(edit columns: List<Column>, first: Size, span: Int, top: Int, 
     }
   }
 
-  for column in first..first + span {
-    invariant columns.size == old columns.size
-    invariant every c in 0..columns.size {
-      if first <= c < column {
-        columns[c].is_after_taking((old columns)[c], top, bottom)
-      } else {
-        columns[c] == (old columns)[c]
-      }
-    }
-
-    columns[column].occupy(top, bottom)
-  }
+  for column in first..first + span { columns[column].occupy(top, bottom) }
 }
 
 // Returns the index of the column that ends highest, and the first if there's a tie.

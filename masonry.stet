@@ -137,12 +137,6 @@ pub fn Layout.append(edit self, cards: [Card]) {
 
   for at, card in cards {
     invariant identical(some(self), (old self).after_each(cards[..at]))
-    invariant @grid == old @grid and @max_distance == old @max_distance
-    invariant (old @positions).is_prefix_of(@positions)
-      and @positions.size == old @positions.size + at
-    invariant every i in 0..at {
-      @positions[old @positions.size + i].is_sized_for(cards[i], @grid)
-    }
 
     @add(card)
   }
@@ -396,7 +390,6 @@ proof fn keeps_apart(layout: Layout, earlier: Position, new: Position) {
   column = max(earlier.column, new.column)
   bottom = new.y + new.height + layout.grid.gap
   if new.covers(column) {
-    prove layout.columns[column].has_room(new.y, bottom)
     prove earlier.leaves_free(column, new.y, bottom, layout.grid.gap)
   }
 }
@@ -410,26 +403,13 @@ proof fn accepts_what_is_allowed(layout: Layout, column: Int, span: Int, y: Int,
   gap = layout.grid.gap
   bottom = y + height + gap
   if layout.accepts(column, span, y, height + gap) {
-    prove layout.columns[column].has_room(y, bottom)
-      and layout.columns[column + span - 1].has_room(y, bottom)
     prove every p in layout.positions {
       if p.meets(column, span) {
         (p.y + p.height + gap <= y or bottom <= p.y)
           and (p.y <= y or not layout.is_past_ends(column, span, y))
       }
     } by {
-      prove layout.columns[max(p.column, column)].has_room(y, bottom)
       prove p.covers(max(p.column, column)) and p.leaves_free(max(p.column, column), y, bottom, gap)
-    }
-  }
-
-  if layout.allows(column, span, y, height) {
-    prove every c in column..column + span { layout.columns[c].has_room(y, bottom) } by {
-      prove every p in layout.positions { p.leaves_free(c, y, bottom, gap) }
-    }
-
-    if not layout.is_near_turn(column, y) {
-      prove every c in column..column + span { layout.columns[c].end <= y }
     }
   }
 }

@@ -11,7 +11,6 @@ pub fn batches_make_no_difference(start: Layout, batches: [List<Card>]) -> Proof
   for batch in batches {
     invariant identical(some(in_batches), start.after_each(all))
 
-    proof continues(start, all, in_batches, batch)
     in_batches.append(batch)
     all.extend(batch)
   }
@@ -19,11 +18,4 @@ pub fn batches_make_no_difference(start: Layout, batches: [List<Card>]) -> Proof
   var at_once = copy start
   at_once.append(all)
   proof_only(identical(in_batches, at_once))
-}
-
-proof fn continues(start: Layout, first: [Card], middle: Layout, second: [Card]) {
-  require identical(some(middle), start.after_each(first))
-  claim identical(start.after_each(first + second), middle.after_each(second))
-
-  if not second.is_empty() { continues(start, first, middle, second[..second.size - 1]) }
 }

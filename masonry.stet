@@ -5,6 +5,8 @@ pub module
 
 must only panic explicitly
 
+part proofs/definitions, proofs/lemmas
+
 import ./column { Column, first_shared_fit, occupy_all, shortest, tallest_end }
 import ./grid { Grid }
 
@@ -66,10 +68,8 @@ pub type Layout {
   claim every turn in 0..@positions.size { @reading_order.has(turn) }
   claim every j in 0..@reading_order.size {
     every i in 0..j {
-      @positions[@reading_order[i]].precedes(
-        @positions[@reading_order[j]].y,
-        @positions[@reading_order[j]].column,
-      )
+      later = @positions[@reading_order[j]]
+      @positions[@reading_order[i]].precedes(later.y, later.column)
     }
   }
 
@@ -80,6 +80,7 @@ pub type Layout {
     }
   }
 
+  // Cards line up with the columns.
   claim every p in @positions { p.is_on(@grid) }
   claim @columns.size == @grid.column_count
 
@@ -131,8 +132,7 @@ pub fn Layout.append(edit self, cards: [Card]) {
 
   claim @grid == old @grid and @max_distance == old @max_distance
 
-  // It's the same as adding the cards one at a time. proved.stet draws the rule on batches from
-  // this.
+  // It's the same as adding the cards one at a time, from which proved.stet shows the batch rule.
   claim identical(some(self), (old self).after_each(cards))
 
   for at, card in cards {
@@ -189,25 +189,7 @@ fn Layout.add(edit self, card: Card) {
   position = @position_for(card)
   bottom =
     position.y.checked_add(card.height + @grid.gap) else panic("a layout is under 2^63 pixels tall")
-  prove every p in @positions {
-    if p.is_below(position) { @is_near_turn(position.column, position.y) }
-  } by {
-    prove p.covers(max(p.column, position.column))
-    prove @columns[max(p.column, position.column)].end > position.y
-  }
-
-  prove every column: Int, y: Int {
-    if y <= position.y {
-      @allows(column, position.span, y, card.height)
-        == @accepts(column, position.span, y, card.height + @grid.gap)
-    }
-  } by {
-    accepts_what_is_allowed(self, column, position.span, y, card.height)
-  }
-
-  prove every p in @positions { p.is_apart_from(position, @grid.gap) } by {
-    keeps_apart(self, p, position)
-  }
+  proof follows_the_rules(self, position)
 
   occupy_all(edit @columns, position.column, position.span, position.y, bottom)
 
@@ -278,138 +260,4 @@ fn Layout.reach(self, column: Int) -> Int {
   barrier = @positions[@reading_order[@reading_order.size - @max_distance - 1]]
   prove barrier.covers(barrier.column) and barrier.y < @columns[barrier.column].end
   if column > barrier.column { barrier.y } else { barrier.y + 1 }
-}
-
-// Only claims call this. It's optional so that a proof can read none as a call that didn't return.
-fn Layout.with_card(self, card: Card) -> Layout? {
-  var next = copy self
-  next.add(card)
-  next
-}
-
-// The claims above are written in terms of these definitions, which are never compiled.
-
-// The layout after some cards have been added one at a time.
-pub spec fn Layout.after_each(self, cards: [Card]) -> Layout? {
-  last = cards.last() else return self
-  (try @after_each(cards[..cards.size - 1])).with_card(last)
-}
-
-spec fn Position.covers(self, column: Int) -> Bool { @column <= column < @column + @span }
-
-// Whether a card is above a point, or level with it and to its left.
-spec fn Position.precedes(self, y: Int, column: Int) -> Bool {
-  @y < y or (@y == y and @column < column)
-}
-
-// Whether a card is in any of `span` columns, starting at `first`.
-spec fn Position.meets(self, first: Int, span: Int) -> Bool {
-  @column < first + span and first < @column + @span
-}
-
-// Whether a card starts lower than another, in a column that they share.
-spec fn Position.is_below(self, other: Position) -> Bool {
-  @meets(other.column, other.span) and @y > other.y
-}
-
-// Whether two rectangles are at least a gap apart, either across or down.
-pub spec fn Position.is_apart_from(self, other: Position, gap: Int) -> Bool {
-  @x + @width + gap <= other.x
-    or other.x + other.width + gap <= @x
-    or @y + @height + gap <= other.y
-    or other.y + other.height + gap <= @y
-}
-
-// Whether a card and the gap below it keep out of some rows of a column.
-spec fn Position.leaves_free(self, column: Int, top: Int, bottom: Int, gap: Int) -> Bool {
-  not @covers(column) or bottom <= @y or @y + @height + gap <= top
-}
-
-// Whether a card's pixels are those of the columns that it says it covers.
-spec fn Position.is_on(self, grid: Grid) -> Bool {
-  pitch = grid.column_width + grid.gap
-  @column + @span <= grid.column_count
-    and @x == @column * pitch
-    and @width == @span * pitch - grid.gap
-}
-
-spec fn Position.is_sized_for(self, card: Card, grid: Grid) -> Bool {
-  @height == card.height and @span == min(card.span, grid.column_count)
-}
-
-// Whether a card that went here next would be read at most `max_distance` places ahead of its turn.
-spec fn Layout.is_near_turn(self, column: Int, y: Int) -> Bool {
-  every rank in 0..@reading_order.size - @max_distance {
-    @positions[@reading_order[rank]].precedes(y, column)
-  }
-}
-
-// Whether the rules let a card go here next, going only by the cards that are shown. It has to be
-// clear of them, and near its turn unless it's below all of those in its columns.
-spec fn Layout.allows(self, column: Int, span: Int, y: Int, height: Int) -> Bool {
-  gap = @grid.gap
-  is_clear = every p in @positions {
-    not p.meets(column, span) or p.y + p.height + gap <= y or y + height + gap <= p.y
-  }
-
-  is_in_hole = any p in @positions { p.meets(column, span) and p.y > y }
-  y >= 0
-    and 0 <= column <= @grid.column_count - span
-    and is_clear
-    and (not is_in_hole or @is_near_turn(column, y))
-}
-
-spec fn Layout.is_highest_allowed(self, p: Position) -> Bool {
-  @allows(p.column, p.span, p.y, p.height) and every column: Int, y: Int {
-    if y < p.y { not @allows(column, p.span, y, p.height) }
-  }
-}
-
-spec fn Layout.is_past_ends(self, column: Int, span: Int, y: Int) -> Bool {
-  every c in column..column + span { 0 <= c < @columns.size and @columns[c].end <= y }
-}
-
-// Whether a card may go here, going by what the columns have recorded.
-spec fn Layout.accepts(self, column: Int, span: Int, y: Int, rows: Int) -> Bool {
-  y >= 0
-    and @has_room(column, span, y, rows)
-    and (@is_past_ends(column, span, y) or @is_near_turn(column, y))
-}
-
-spec fn Layout.has_room(self, column: Int, span: Int, y: Int, rows: Int) -> Bool {
-  every c in column..column + span { 0 <= c < @columns.size and @columns[c].has_room(y, y + rows) }
-}
-
-// A card that has room in its columns is apart from each earlier one, in pixels.
-proof fn keeps_apart(layout: Layout, earlier: Position, new: Position) {
-  require layout.positions.has(earlier), new.is_on(layout.grid), new.y >= 0
-  require layout.has_room(new.column, new.span, new.y, new.height + layout.grid.gap)
-  require new.y + new.height + layout.grid.gap <= Int.max_value()
-  claim earlier.is_apart_from(new, layout.grid.gap)
-
-  column = max(earlier.column, new.column)
-  bottom = new.y + new.height + layout.grid.gap
-  if new.covers(column) {
-    prove earlier.leaves_free(column, new.y, bottom, layout.grid.gap)
-  }
-}
-
-// What the columns have recorded gives the same verdict as the cards themselves.
-proof fn accepts_what_is_allowed(layout: Layout, column: Int, span: Int, y: Int, height: Int) {
-  require span >= 1, height >= 1, y + height + layout.grid.gap <= Int.max_value()
-  claim layout.allows(column, span, y, height)
-    == layout.accepts(column, span, y, height + layout.grid.gap)
-
-  gap = layout.grid.gap
-  bottom = y + height + gap
-  if layout.accepts(column, span, y, height + gap) {
-    prove every p in layout.positions {
-      if p.meets(column, span) {
-        (p.y + p.height + gap <= y or bottom <= p.y)
-          and (p.y <= y or not layout.is_past_ends(column, span, y))
-      }
-    } by {
-      prove p.covers(max(p.column, column)) and p.leaves_free(max(p.column, column), y, bottom, gap)
-    }
-  }
 }

@@ -1,0 +1,101 @@
+// The terms in which masonry.stet states its claims. Nothing here runs.
+
+part of masonry
+
+// Only claims call this. It's optional so that a proof can read none as a call that didn't return.
+fn Layout.with_card(self, card: Card) -> Layout? {
+  var next = copy self
+  next.add(card)
+  next
+}
+
+// The layout after some cards have been added one at a time.
+pub spec fn Layout.after_each(self, cards: [Card]) -> Layout? {
+  last = cards.last() else return self
+  (try @after_each(cards[..cards.size - 1])).with_card(last)
+}
+
+spec fn Position.covers(self, column: Int) -> Bool { @column <= column < @column + @span }
+
+// Whether a card is above a point, or level with it and to its left.
+spec fn Position.precedes(self, y: Int, column: Int) -> Bool {
+  @y < y or (@y == y and @column < column)
+}
+
+// Whether a card is in any of `span` columns, starting at `first`.
+spec fn Position.meets(self, first: Int, span: Int) -> Bool {
+  @column < first + span and first < @column + @span
+}
+
+// Whether a card starts lower than another, in a column that they share.
+spec fn Position.is_below(self, other: Position) -> Bool {
+  @meets(other.column, other.span) and @y > other.y
+}
+
+// Whether two rectangles are at least a gap apart, either across or down.
+spec fn Position.is_apart_from(self, other: Position, gap: Int) -> Bool {
+  @x + @width + gap <= other.x
+    or other.x + other.width + gap <= @x
+    or @y + @height + gap <= other.y
+    or other.y + other.height + gap <= @y
+}
+
+// Whether a card and the gap below it keep out of some rows of a column.
+spec fn Position.leaves_free(self, column: Int, top: Int, bottom: Int, gap: Int) -> Bool {
+  not @covers(column) or bottom <= @y or @y + @height + gap <= top
+}
+
+// Whether a card's pixels are those of the columns that it says it covers.
+spec fn Position.is_on(self, grid: Grid) -> Bool {
+  pitch = grid.column_width + grid.gap
+  @column + @span <= grid.column_count
+    and @x == @column * pitch
+    and @width == @span * pitch - grid.gap
+}
+
+spec fn Position.is_sized_for(self, card: Card, grid: Grid) -> Bool {
+  @height == card.height and @span == min(card.span, grid.column_count)
+}
+
+// Whether a card that went here next would be read at most `max_distance` places ahead of its turn.
+spec fn Layout.is_near_turn(self, column: Int, y: Int) -> Bool {
+  every rank in 0..@reading_order.size - @max_distance {
+    @positions[@reading_order[rank]].precedes(y, column)
+  }
+}
+
+// Whether the rules let a card go here next, going only by the cards that are shown. It has to be
+// clear of them, and near its turn unless it's below all of those in its columns.
+spec fn Layout.allows(self, column: Int, span: Int, y: Int, height: Int) -> Bool {
+  gap = @grid.gap
+  is_clear = every p in @positions {
+    not p.meets(column, span) or p.y + p.height + gap <= y or y + height + gap <= p.y
+  }
+
+  is_in_hole = any p in @positions { p.meets(column, span) and p.y > y }
+  y >= 0
+    and 0 <= column <= @grid.column_count - span
+    and is_clear
+    and (not is_in_hole or @is_near_turn(column, y))
+}
+
+spec fn Layout.is_highest_allowed(self, p: Position) -> Bool {
+  @allows(p.column, p.span, p.y, p.height) and every column: Int, y: Int {
+    if y < p.y { not @allows(column, p.span, y, p.height) }
+  }
+}
+
+spec fn Layout.is_past_ends(self, column: Int, span: Int, y: Int) -> Bool {
+  every c in column..column + span { 0 <= c < @columns.size and @columns[c].end <= y }
+}
+
+// Whether a card may go here, going by what the columns have recorded.
+spec fn Layout.accepts(self, column: Int, span: Int, y: Int, rows: Int) -> Bool {
+  y >= 0
+    and @has_room(column, span, y, rows)
+    and (@is_past_ends(column, span, y) or @is_near_turn(column, y))
+}
+
+spec fn Layout.has_room(self, column: Int, span: Int, y: Int, rows: Int) -> Bool {
+  every c in column..column + span { 0 <= c < @columns.size and @columns[c].has_room(y, y + rows) }
+}

@@ -1,0 +1,68 @@
+// The search works from what the columns have recorded, while the rules are about the cards. These
+// lemmas connect the two.
+
+part of masonry
+
+// A place that the columns accept is clear of every card, and in a hole only if it's near its turn.
+proof fn follows_the_rules(layout: Layout, new: Position) {
+  spec rows = new.height + layout.grid.gap
+
+  require new.is_on(layout.grid), new.y + rows <= Int.max_value()
+  require layout.accepts(new.column, new.span, new.y, rows)
+  require every column: Int, y: Int {
+    if y < new.y { not layout.accepts(column, new.span, y, rows) }
+  }
+
+  claim every p in layout.positions { p.is_apart_from(new, layout.grid.gap) }
+  claim every p in layout.positions {
+    if p.is_below(new) { layout.is_near_turn(new.column, new.y) }
+  }
+
+  claim layout.is_highest_allowed(new)
+
+  prove every p in layout.positions { p.is_apart_from(new, layout.grid.gap) } by {
+    keeps_apart(layout, p, new)
+  }
+
+  prove every column: Int, y: Int {
+    if y <= new.y {
+      layout.allows(column, new.span, y, new.height) == layout.accepts(column, new.span, y, rows)
+    }
+  } by {
+    accepts_what_is_allowed(layout, column, new.span, y, new.height)
+  }
+}
+
+// A card that has room in its columns is apart from each earlier one, in pixels.
+proof fn keeps_apart(layout: Layout, earlier: Position, new: Position) {
+  require layout.positions.has(earlier), new.is_on(layout.grid), new.y >= 0
+  require layout.has_room(new.column, new.span, new.y, new.height + layout.grid.gap)
+  require new.y + new.height + layout.grid.gap <= Int.max_value()
+  claim earlier.is_apart_from(new, layout.grid.gap)
+
+  column = max(earlier.column, new.column)
+  bottom = new.y + new.height + layout.grid.gap
+  if new.covers(column) {
+    prove earlier.leaves_free(column, new.y, bottom, layout.grid.gap)
+  }
+}
+
+// What the columns have recorded gives the same verdict as the cards themselves.
+proof fn accepts_what_is_allowed(layout: Layout, column: Int, span: Int, y: Int, height: Int) {
+  require span >= 1, height >= 1, y + height + layout.grid.gap <= Int.max_value()
+  claim layout.allows(column, span, y, height)
+    == layout.accepts(column, span, y, height + layout.grid.gap)
+
+  gap = layout.grid.gap
+  bottom = y + height + gap
+  if layout.accepts(column, span, y, height + gap) {
+    prove every p in layout.positions {
+      if p.meets(column, span) {
+        (p.y + p.height + gap <= y or bottom <= p.y)
+          and (p.y <= y or not layout.is_past_ends(column, span, y))
+      }
+    } by {
+      prove p.covers(max(p.column, column)) and p.leaves_free(max(p.column, column), y, bottom, gap)
+    }
+  }
+}

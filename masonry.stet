@@ -117,7 +117,13 @@ pub fn Layout.new(options: Options) -> Layout {
 pub fn Layout.column_count(self) -> Int { @grid.column_count }
 
 // Returns how wide a card of this span will be, so that its height can be measured first.
-pub fn Layout.card_width(self, span: Span) -> Int { @grid.width_of(min(span, @grid.column_count)) }
+pub fn Layout.card_width(self, span: Span) -> Int {
+  claim every p in @positions {
+    if p.span == min(span, @column_count()) { p.width == result }
+  }
+
+  @grid.width_of(min(span, @grid.column_count))
+}
 
 // Places a batch of cards. Their positions go on the end of `positions`.
 pub fn Layout.append(edit self, cards: [Card]) {

@@ -20,3 +20,9 @@
 - Of several equally high places, a card takes the leftmost. But if the shortest column has fallen
   so far behind that a card at its end would be too far from its turn, a place that covers that
   column comes first. That keeps the shortest column growing in a feed that has only wide cards.
+- If the top of a hole is too far from a card's turn, the card may still take a lower part of it,
+  with blank space above. That's level with the last card that it mustn't pass, or a pixel lower if
+  it's to that card's left.
+- All columns are equally wide. The pixels left over, fewer than one for each column, are on the right.
+- A card can't have a height of 0. That usually means it hasn't been measured, and since cards never
+  move, it would have no room once it was.

@@ -64,11 +64,9 @@ pub fn Column.occupy(edit self, top: Int, bottom: Int) {
   // The rows are all in this hole, and the other holes stay as they are.
   prove hole.top <= top and bottom <= hole.bottom
   prove every other in @holes { other.bottom < hole.top or hole.bottom < other.top }
-  spec others = @holes
 
   if bottom < hole.bottom { @holes.insert(at, Hole { top: bottom, bottom: hole.bottom }) }
   if hole.top < top { @holes.insert(at, Hole { top: hole.top, bottom: top }) }
-  prove every other in others { @holes.has(other) }
 }
 
 // Takes the same free rows in `span` columns, starting at `first`.

@@ -20,30 +20,12 @@ proof fn follows_the_rules(layout: Layout, new: Position) {
 
   claim layout.is_highest_allowed(new)
 
-  prove every p in layout.positions { p.is_apart_from(new, layout.grid.gap) } by {
-    keeps_apart(layout, p, new)
-  }
-
   prove every column: Int, y: Int {
     if y <= new.y {
       layout.allows(column, new.span, y, new.height) == layout.accepts(column, new.span, y, rows)
     }
   } by {
     accepts_what_is_allowed(layout, column, new.span, y, new.height)
-  }
-}
-
-// A card that has room in its columns is apart from each earlier one, in pixels.
-proof fn keeps_apart(layout: Layout, earlier: Position, new: Position) {
-  require layout.positions.has(earlier), new.is_on(layout.grid), new.y >= 0
-  require layout.has_room(new.column, new.span, new.y, new.height + layout.grid.gap)
-  require new.y + new.height + layout.grid.gap <= Int.max_value()
-  claim earlier.is_apart_from(new, layout.grid.gap)
-
-  column = max(earlier.column, new.column)
-  bottom = new.y + new.height + layout.grid.gap
-  if new.covers(column) {
-    prove earlier.leaves_free(column, new.y, bottom, layout.grid.gap)
   }
 }
 

@@ -118,6 +118,9 @@ pub fn Layout.column_count(self) -> Int { @grid.column_count }
 
 // Returns how wide a card of this span will be, so that its height can be measured first.
 pub fn Layout.card_width(self, span: Span) -> Int {
+  // It's the columns that the card covers and the gaps between them, whatever has been placed.
+  spec covered = min(span, @grid.column_count)
+  claim result == covered * @grid.column_width + (covered - 1) * @grid.gap
   claim every p in @positions {
     if p.span == min(span, @column_count()) { p.width == result }
   }
@@ -136,6 +139,12 @@ pub fn Layout.append(edit self, cards: [Card]) {
     @positions[old @positions.size + i].is_sized_for(card, @grid)
   }
 
+  // Each is as wide as `card_width` said beforehand, and what that says doesn't change.
+  claim every i, card in cards {
+    @positions[old @positions.size + i].width == (old self).card_width(card.span)
+  }
+
+  claim every span: Span { @card_width(span) == (old self).card_width(span) }
   claim @grid == old @grid and @max_distance == old @max_distance
 
   // It's the same as adding the cards one at a time, from which proved.stet shows the batch rule.

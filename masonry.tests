@@ -46,6 +46,22 @@ test "a card that's too wide is narrowed to the container" {
   expect layout.card_width(9) == 210 and layout.card_width(1) == 100
 }
 
+test "an empty layout knows how wide a card will be" {
+  layout = Layout.new(Options { width: 1000, min_column_width: 220, gap: 10 })
+  expect [1, 2, 3, 4, 5].map(span => layout.card_width(span)) == [242, 494, 746, 998, 998]
+}
+
+test "a card gets the width at which it was measured, however long before" {
+  var layout = Layout.new(Options { width: each(80, 430, 1003), min_column_width: 100, gap: 7 })
+  spans: List<Span> = [3, 1, 2, 50, 1]
+  at_first = spans.map(span => layout.card_width(span))
+  for turn, span in spans {
+    expect layout.card_width(span) == at_first[turn]
+    layout.append([wide(40, span)])
+    expect layout.positions[turn].width == at_first[turn]
+  }
+}
+
 test "lengths that can't be laid out are refused" {
   expect Length.of(0) is none
     and Length.of((1 << 24) + 1) is none

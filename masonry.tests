@@ -18,6 +18,21 @@ test "an empty layout has columns but no height" {
   expect layout.height() == 0 and layout.shortest_column_end() == 0
 }
 
+test "the defaults are the ones that README.md gives" {
+  options = Options { width: 200, min_column_width: 100 }
+  expect options.gap == 0 and options.max_distance == 12
+  expect Card { height: 1 }.span == 1
+}
+
+test "by default cards touch, and a hole is filled from 12 places back but not from 13" {
+  passed = each(12, 13)
+  var layout = Layout.new(Options { width: 200, min_column_width: 100 })
+  layout.append([small(100)] + List.filled(passed, wide(10)) + [small(100)])
+
+  last = layout.positions[passed + 1]
+  expect (last.x, last.y) == if passed == 12 { (100, 0) } else { (0, 230) }
+}
+
 test "each card drops into the shortest column, and a tie goes to the left" {
   layout = laid_out(3, [small(50), small(30), small(30), small(40), small(10), small(5)])
   expect layout.places() == [(0, 0), (1, 0), (2, 0), (1, 30), (2, 30), (2, 40)]
@@ -67,6 +82,8 @@ test "lengths that can't be laid out are refused" {
     and Length.of((1 << 24) + 1) is none
     and Length.of(1 << 24) is not none
   expect Gap.of(-1) is none and Gap.of(0) is not none and Span.of(0) is none
+  expect Gap.of((1 << 24) + 1) is none and Gap.of(1 << 24) is not none
+  expect Length.of(1) is not none and Span.of(1) is not none
 }
 
 test "cards are read from top to bottom, and then from left to right" {

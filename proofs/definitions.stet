@@ -2,8 +2,13 @@
 
 part of masonry
 
-// Only claims call this. It's optional so that a proof can read none as a call that didn't return.
+// The layout after `add`, or none where `add` would panic because the layout is too tall. Only
+// claims call this, and it always returns, so they needn't assume that it does.
 fn Layout.with_card(self, card: Card) -> Layout? {
+  claim never panics
+  claim terminates
+
+  _ = try @position_for(card).y.checked_add(card.height + @grid.gap)
   var next = copy self
   next.add(card)
   next

@@ -66,6 +66,7 @@ pub type Layout {
   claim @reading_order.size == @positions.size
   claim every turn in @reading_order { turn < @positions.size }
   claim every turn in 0..@positions.size { @reading_order.has(turn) }
+  claim is_permutation(@reading_order.map(turn => Int(turn)), range_list(0, @positions.size))
   claim every j in 0..@reading_order.size {
     every i in 0..j {
       later = @positions[@reading_order[j]]

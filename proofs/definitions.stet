@@ -62,7 +62,12 @@ spec fn Position.is_sized_for(self, card: Card, grid: Grid) -> Bool {
   @height == card.height and @span == min(card.span, grid.column_count)
 }
 
-// Whether a card that went here next would be read at most `max_distance` places ahead of its turn.
+// How many of these cards a new card at this place would be read ahead of.
+spec fn cards_passed(cards: [Position], column: Int, y: Int) -> Int {
+  cards.count(p => not p.precedes(y, column))
+}
+
+// Whether a card that went here next would be near its turn, going by the recorded reading order.
 spec fn Layout.is_near_turn(self, column: Int, y: Int) -> Bool {
   every rank in 0..@reading_order.size - @max_distance {
     @positions[@reading_order[rank]].precedes(y, column)
@@ -81,7 +86,7 @@ spec fn Layout.allows(self, column: Int, span: Int, y: Int, height: Int) -> Bool
   y >= 0
     and 0 <= column <= @grid.column_count - span
     and is_clear
-    and (not is_in_hole or @is_near_turn(column, y))
+    and (not is_in_hole or cards_passed(@positions, column, y) <= @max_distance)
 }
 
 spec fn Layout.is_highest_allowed(self, p: Position) -> Bool {

@@ -35,6 +35,8 @@ proof fn accepts_what_is_allowed(layout: Layout, column: Int, span: Int, y: Int,
   claim layout.allows(column, span, y, height)
     == layout.accepts(column, span, y, height + layout.grid.gap)
 
+  near_turn_counts_cards(layout, column, y)
+
   gap = layout.grid.gap
   bottom = y + height + gap
   if layout.accepts(column, span, y, height + gap) {
@@ -45,6 +47,32 @@ proof fn accepts_what_is_allowed(layout: Layout, column: Int, span: Int, y: Int,
       }
     } by {
       prove p.covers(max(p.column, column)) and p.leaves_free(max(p.column, column), y, bottom, gap)
+    }
+  }
+}
+
+// The reading order gives the same verdict as counting the cards that would be passed.
+proof fn near_turn_counts_cards(layout: Layout, column: Int, y: Int) {
+  claim layout.is_near_turn(column, y)
+    == (cards_passed(layout.positions, column, y) <= layout.max_distance)
+
+  n = layout.positions.size
+  order = layout.reading_order.map(turn => Int(turn))
+  as_read = order.map(turn => layout.positions[turn])
+  permutation_map(order, range_list(0, n), turn => layout.positions[turn])
+  prove range_list(0, n).map(turn => layout.positions[turn]) == layout.positions
+  prove cards_passed(as_read, column, y) == cards_passed(layout.positions, column, y)
+
+  // The cards that it would pass are all at the end of the reading order.
+  kept = n - layout.max_distance
+  if kept > 0 {
+    if layout.is_near_turn(column, y) {
+      prove cards_passed(as_read[..kept], column, y) == 0
+      prove cards_passed(as_read, column, y) <= layout.max_distance
+    } else {
+      prove every p in as_read[kept - 1..] { not p.precedes(y, column) }
+      prove cards_passed(as_read[kept - 1..], column, y) == layout.max_distance + 1
+      prove cards_passed(as_read, column, y) > layout.max_distance
     }
   }
 }

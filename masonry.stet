@@ -5,7 +5,7 @@ pub module
 
 must only panic explicitly
 
-part proofs/definitions, proofs/lemmas
+part proofs/definitions, proofs/lemmas, proofs/rules
 
 import ./column { Column, first_shared_fit, occupy_all, shortest, tallest_end }
 import ./grid { Grid }
@@ -80,6 +80,9 @@ pub type Layout {
       if @positions[earlier].is_below(@positions[turn]) { turn - rank <= @max_distance }
     }
   }
+
+  // Each card took a place that the rules allowed at its turn, and they allowed none that's higher.
+  claim every turn, p in @positions { @scene().before(turn).is_highest_allowed(p) }
 
   // Cards line up with the columns.
   claim every p in @positions { p.is_on(@grid) }
@@ -199,13 +202,11 @@ fn Layout.add(edit self, card: Card) {
   claim @positions.size == old @positions.size + 1 and (old @positions).is_prefix_of(@positions)
   claim @positions[old @positions.size].is_sized_for(card, @grid)
 
-  // The card takes a place that the rules allow, and they allow none that's higher.
-  claim (old self).is_highest_allowed(@positions[old @positions.size])
-
   position = @position_for(card)
   bottom =
     position.y.checked_add(card.height + @grid.gap) else panic("a layout is under 2^63 pixels tall")
   proof follows_the_rules(self, position)
+  proof earlier_turns_stand(@scene(), position)
 
   occupy_all(edit @columns, position.column, position.span, position.y, bottom)
 

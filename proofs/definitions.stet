@@ -62,36 +62,10 @@ spec fn Position.is_sized_for(self, card: Card, grid: Grid) -> Bool {
   @height == card.height and @span == min(card.span, grid.column_count)
 }
 
-// How many of these cards a new card at this place would be read ahead of.
-spec fn cards_passed(cards: [Position], column: Int, y: Int) -> Int {
-  cards.count(p => not p.precedes(y, column))
-}
-
 // Whether a card that went here next would be near its turn, going by the recorded reading order.
 spec fn Layout.is_near_turn(self, column: Int, y: Int) -> Bool {
   every rank in 0..@reading_order.size - @max_distance {
     @positions[@reading_order[rank]].precedes(y, column)
-  }
-}
-
-// Whether the rules let a card go here next, going only by the cards that are shown. It has to be
-// clear of them, and near its turn unless it's below all of those in its columns.
-spec fn Layout.allows(self, column: Int, span: Int, y: Int, height: Int) -> Bool {
-  gap = @grid.gap
-  is_clear = every p in @positions {
-    not p.meets(column, span) or p.y + p.height + gap <= y or y + height + gap <= p.y
-  }
-
-  is_in_hole = any p in @positions { p.meets(column, span) and p.y > y }
-  y >= 0
-    and 0 <= column <= @grid.column_count - span
-    and is_clear
-    and (not is_in_hole or cards_passed(@positions, column, y) <= @max_distance)
-}
-
-spec fn Layout.is_highest_allowed(self, p: Position) -> Bool {
-  @allows(p.column, p.span, p.y, p.height) and every column: Int, y: Int {
-    if y < p.y { not @allows(column, p.span, y, p.height) }
   }
 }
 

@@ -18,11 +18,12 @@ proof fn follows_the_rules(layout: Layout, new: Position) {
     if p.is_below(new) { layout.is_near_turn(new.column, new.y) }
   }
 
-  claim layout.is_highest_allowed(new)
+  claim layout.scene().is_highest_allowed(new)
 
   prove every column: Int, y: Int {
     if y <= new.y {
-      layout.allows(column, new.span, y, new.height) == layout.accepts(column, new.span, y, rows)
+      layout.scene().allows(column, new.span, y, new.height)
+        == layout.accepts(column, new.span, y, rows)
     }
   } by {
     accepts_what_is_allowed(layout, column, new.span, y, new.height)
@@ -32,7 +33,7 @@ proof fn follows_the_rules(layout: Layout, new: Position) {
 // What the columns have recorded gives the same verdict as the cards themselves.
 proof fn accepts_what_is_allowed(layout: Layout, column: Int, span: Int, y: Int, height: Int) {
   require span >= 1, height >= 1, y + height + layout.grid.gap <= Int.max_value()
-  claim layout.allows(column, span, y, height)
+  claim layout.scene().allows(column, span, y, height)
     == layout.accepts(column, span, y, height + layout.grid.gap)
 
   near_turn_counts_cards(layout, column, y)
@@ -53,26 +54,34 @@ proof fn accepts_what_is_allowed(layout: Layout, column: Int, span: Int, y: Int,
 
 // The reading order gives the same verdict as counting the cards that would be passed.
 proof fn near_turn_counts_cards(layout: Layout, column: Int, y: Int) {
-  claim layout.is_near_turn(column, y)
-    == (cards_passed(layout.positions, column, y) <= layout.max_distance)
+  claim layout.is_near_turn(column, y) == layout.scene().is_near_turn(column, y)
 
   n = layout.positions.size
   order = layout.reading_order.map(turn => Int(turn))
   as_read = order.map(turn => layout.positions[turn])
   permutation_map(order, range_list(0, n), turn => layout.positions[turn])
   prove range_list(0, n).map(turn => layout.positions[turn]) == layout.positions
-  prove cards_passed(as_read, column, y) == cards_passed(layout.positions, column, y)
+  prove as_read.count(p => not p.precedes(y, column))
+    == layout.positions.count(p => not p.precedes(y, column))
 
   // The cards that it would pass are all at the end of the reading order.
   kept = n - layout.max_distance
   if kept > 0 {
     if layout.is_near_turn(column, y) {
-      prove cards_passed(as_read[..kept], column, y) == 0
-      prove cards_passed(as_read, column, y) <= layout.max_distance
+      prove as_read[..kept].count(p => not p.precedes(y, column)) == 0
+      prove as_read.count(p => not p.precedes(y, column)) <= layout.max_distance
     } else {
       prove every p in as_read[kept - 1..] { not p.precedes(y, column) }
-      prove cards_passed(as_read[kept - 1..], column, y) == layout.max_distance + 1
-      prove cards_passed(as_read, column, y) > layout.max_distance
+      prove as_read[kept - 1..].count(p => not p.precedes(y, column)) == layout.max_distance + 1
+      prove as_read.count(p => not p.precedes(y, column)) > layout.max_distance
     }
   }
+}
+
+// A new card changes nothing about the turns before its own.
+proof fn earlier_turns_stand(scene: Scene, new: Position) {
+  spec next = Scene { ..scene, cards: scene.cards + [new] }
+
+  claim identical(next.before(scene.cards.size), scene)
+  claim every turn in 0..scene.cards.size { identical(next.before(turn), scene.before(turn)) }
 }

@@ -90,6 +90,7 @@ pub fn shortest(columns: [Column]) -> Int {
   require not columns.is_empty()
   claim 0 <= result < columns.size
   claim every column in columns { columns[result].end <= column.end }
+  claim every index in 0..result { columns[result].end < columns[index].end }
 
   var best = 0
   for index, column in columns {

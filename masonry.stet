@@ -84,6 +84,9 @@ pub type Layout {
   // Each card took a place that the rules allowed at its turn, and they allowed none that's higher.
   claim every turn, p in @positions { @scene().before(turn).is_highest_allowed(p) }
 
+  // Of equally high places, it took the leftmost, unless another covered a stranded column.
+  claim every turn, p in @positions { @scene().before(turn).wins_ties(p) }
+
   // Cards line up with the columns.
   claim every p in @positions { p.is_on(@grid) }
   claim @columns.size == @grid.column_count
@@ -226,6 +229,8 @@ fn Layout.position_for(self, card: Card) -> Position {
     }
   }
 
+  claim if result.y + card.height + @grid.gap <= Int.max_value() { @scene().wins_ties(result) }
+
   span = min(card.span, @grid.column_count)
   rows = card.height + @grid.gap
   stranded = @stranded_column()
@@ -235,6 +240,11 @@ fn Layout.position_for(self, card: Card) -> Position {
       every higher in 0..y { not @accepts(tried, span, higher, rows) }
     }
 
+    invariant every tried in 0..other {
+      if @accepts(tried, span, y, rows) { is_preferred(column, tried, span, stranded) }
+    }
+
+    invariant column < other
     invariant 0 <= column <= @grid.column_count - span and @accepts(column, span, y, rows)
 
     other_y = @highest_y(other, span, rows)
@@ -243,13 +253,20 @@ fn Layout.position_for(self, card: Card) -> Position {
   }
 
   x = @grid.left_of(column)
-  Position { x, y, width: @grid.width_of(span), height: card.height, column, span }
+  position = Position { x, y, width: @grid.width_of(span), height: card.height, column, span }
+  prove if y + rows <= Int.max_value() { @scene().wins_ties(position) } by {
+    breaks_ties(self, position, stranded)
+  }
+
+  position
 }
 
 // Returns the shortest column, if its end has fallen out of reach. Without this, a run of wide
 // cards would pile up beside it, and a caller who loads until the shortest column grows would never
 // stop.
 fn Layout.stranded_column(self) -> Int? {
+  claim every c: Int { @is_stranded(c) == (result == c) }
+
   column = shortest(@columns)
   if @columns[column].end < @reach(column) { column } else { none }
 }

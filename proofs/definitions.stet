@@ -83,3 +83,18 @@ spec fn Layout.accepts(self, column: Int, span: Int, y: Int, rows: Int) -> Bool 
 spec fn Layout.has_room(self, column: Int, span: Int, y: Int, rows: Int) -> Bool {
   every c in column..column + span { 0 <= c < @columns.size and @columns[c].has_room(y, y + rows) }
 }
+
+// Whether a column is stranded, going by what the columns have recorded.
+spec fn Layout.is_stranded(self, column: Int) -> Bool {
+  0 <= column < @columns.size
+    and every c in 0..@columns.size { @columns[column].end <= @columns[c].end }
+    and every c in 0..column { @columns[column].end < @columns[c].end }
+    and not @is_near_turn(column, @columns[column].end)
+}
+
+// Whether a card that starts in column `first` is preferred to an equally high one at `other`.
+spec fn is_preferred(first: Int, other: Int, span: Int, stranded: Int?) -> Bool {
+  at = stranded else return first <= other
+  covers = first <= at < first + span
+  if covers == (other <= at < other + span) { first <= other } else { covers }
+}

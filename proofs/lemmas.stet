@@ -85,3 +85,39 @@ proof fn earlier_turns_stand(scene: Scene, new: Position) {
   claim identical(next.before(scene.cards.size), scene)
   claim every turn in 0..scene.cards.size { identical(next.before(turn), scene.before(turn)) }
 }
+
+// The place that the search prefers is the one that the rules prefer.
+proof fn breaks_ties(layout: Layout, new: Position, stranded: Int?) {
+  spec rows = new.height + layout.grid.gap
+
+  require new.is_on(layout.grid), new.y + rows <= Int.max_value()
+  require every c: Int { layout.is_stranded(c) == (stranded == c) }
+  require every other in 0..layout.grid.column_count - new.span + 1 {
+    if layout.accepts(other, new.span, new.y, rows) {
+      is_preferred(new.column, other, new.span, stranded)
+    }
+  }
+
+  claim layout.scene().wins_ties(new)
+
+  scene = layout.scene()
+  prove every c in 0..layout.columns.size { scene.end_of(c) == layout.columns[c].end }
+  prove every c in 0..layout.columns.size { scene.is_stranded(c) == (stranded == c) } by {
+    near_turn_counts_cards(layout, c, layout.columns[c].end)
+    prove scene.is_stranded(c) == layout.is_stranded(c)
+  }
+
+  prove if stranded is some(at) { scene.is_stranded(at) }
+  prove every other in 0..layout.columns.size {
+    scene.covers_stranded(other, new.span)
+      == (stranded is some(at) and other <= at < other + new.span)
+  }
+
+  prove every other in 0..layout.columns.size {
+    if scene.allows(other, new.span, new.y, new.height) {
+      is_preferred(new.column, other, new.span, stranded)
+    }
+  } by {
+    accepts_what_is_allowed(layout, other, new.span, new.y, new.height)
+  }
+}

@@ -43,3 +43,44 @@ spec fn Scene.is_highest_allowed(self, p: Position) -> Bool {
     if y < p.y { not @allows(column, p.span, y, p.height) }
   }
 }
+
+// The y at which a card would go at the end of a column, which is a gap below its lowest card.
+spec fn Scene.end_of(self, column: Int) -> Int {
+  decreases @cards.size
+  claim result >= 0
+  claim every p in @cards {
+    if p.covers(column) { p.y + p.height + @grid.gap <= result }
+  }
+
+  claim result == 0 or any p in @cards { p.covers(column) and p.y + p.height + @grid.gap == result }
+
+  last = @cards.last() else return 0
+  end = @before(@cards.size - 1).end_of(column)
+  if last.covers(column) { max(end, last.y + last.height + @grid.gap) } else { end }
+}
+
+// Whether this is the leftmost of the shortest columns, and a card at its end wouldn't be near its
+// turn.
+spec fn Scene.is_stranded(self, column: Int) -> Bool {
+  0 <= column < @grid.column_count
+    and every c in 0..@grid.column_count { @end_of(column) <= @end_of(c) }
+    and every c in 0..column { @end_of(column) < @end_of(c) }
+    and not @is_near_turn(column, @end_of(column))
+}
+
+spec fn Scene.covers_stranded(self, column: Int, span: Int) -> Bool {
+  any c in column..column + span { @is_stranded(c) }
+}
+
+// Whether a card took the leftmost of the equally high places that cover a stranded column, or the
+// leftmost of them all if none does.
+spec fn Scene.wins_ties(self, p: Position) -> Bool {
+  opaque
+
+  covers = @covers_stranded(p.column, p.span)
+  every other in 0..@grid.column_count {
+    if @allows(other, p.span, p.y, p.height) {
+      if covers == @covers_stranded(other, p.span) { p.column <= other } else { covers }
+    }
+  }
+}

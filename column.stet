@@ -115,6 +115,7 @@ pub fn first_shared_fit(columns: [Column], from: Int, rows: Int) -> Int {
   require rows > 0
   claim result >= from and all_have_room(columns, result, result + rows)
   claim every y in from..result { not all_have_room(columns, y, y + rows) }
+  claim result <= max(tallest_end(columns), from)
   claim terminates
 
   var y = from

@@ -112,7 +112,11 @@ pub type Layout {
       or any p in @positions { p.covers(c) and p.y + p.height + @grid.gap == column.end }
   }
 
+  // No card is put lower than it has to be, which keeps the sums far from overflowing.
+  claim every column in @columns { column.end <= @positions.size * most_rows }
+
 pub fn Layout.new(options: Options) -> Layout {
+  claim never panics
   claim result.positions.is_empty() and result.max_distance == options.max_distance
   claim result.grid == Grid.new(options.width, options.min_column_width, options.gap)
 
@@ -211,11 +215,17 @@ fn Layout.add(edit self, card: Card) {
   proof follows_the_rules(self, position)
   proof earlier_turns_stand(@scene(), position)
 
+  rank = @rank_of(position)
   occupy_all(edit @columns, position.column, position.span, position.y, bottom)
-
-  rank = @reading_order.partition_point(index => @positions[index].is_read_before(position))
   @reading_order.insert(rank, @positions.size)
   @positions.push(position)
+}
+
+// Returns where in the reading order a new card goes.
+fn Layout.rank_of(self, position: Position) -> Int {
+  claim never panics
+
+  @reading_order.partition_point(index => @positions[index].is_read_before(position))
 }
 
 // Returns the highest place for a card. Of several that are equally high, it's the leftmost one
@@ -229,6 +239,7 @@ fn Layout.position_for(self, card: Card) -> Position {
     }
   }
 
+  claim result.y <= @positions.size * most_rows
   claim if result.y + card.height + @grid.gap <= Int.max_value() { @scene().wins_ties(result) }
 
   span = min(card.span, @grid.column_count)
@@ -244,7 +255,7 @@ fn Layout.position_for(self, card: Card) -> Position {
       if @accepts(tried, span, y, rows) { is_preferred(column, tried, span, stranded) }
     }
 
-    invariant column < other
+    invariant column < other and y <= @positions.size * most_rows
     invariant 0 <= column <= @grid.column_count - span and @accepts(column, span, y, rows)
 
     other_y = @highest_y(other, span, rows)
@@ -277,6 +288,7 @@ fn Layout.highest_y(self, column: Int, span: Int, rows: Int) -> Int {
   require 0 <= column and 1 <= span <= @columns.size - column and rows > 0
   claim @accepts(column, span, result, rows)
   claim every y in 0..result { not @accepts(column, span, y, rows) }
+  claim result <= @positions.size * most_rows
 
   covered = @columns[column..column + span]
   first_shared_fit(covered, min(@reach(column), tallest_end(covered)), rows)

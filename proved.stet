@@ -1,4 +1,4 @@
-// The rule that compares several calls. This file is only here for its proof.
+// Rules about a caller's use of the package. This file is only here for its proofs.
 
 import ./masonry { Card, Layout }
 
@@ -18,4 +18,13 @@ pub fn batches_make_no_difference(start: Layout, batches: [List<Card>]) -> Proof
   var at_once = copy start
   at_once.append(all)
   proof_only(identical(in_batches, at_once))
+}
+
+// The other claims are about calls that return, so this says that they do. Whatever the layout and
+// the cards are, none is refused in a feed of up to 2^37.
+pub fn every_card_is_accepted(edit layout: Layout, batch: [Card]) {
+  require layout.positions.size + batch.size <= 1 << 37
+  claim never panics
+
+  layout.append(batch)
 }

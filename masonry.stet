@@ -56,6 +56,13 @@ pub type Layout {
   // the middle, but earlier cards keep their order.
   pub readonly reading_order: List<Size>,
 }
+  // No method moves a card that's shown, or changes the terms on which it was placed.
+  claim every method {
+    (old @positions).is_prefix_of(@positions)
+      and @grid == old @grid
+      and @max_distance == old @max_distance
+  }
+
   // Cards never overlap, and never stick out of the container.
   claim every j in 0..@positions.size {
     every i in 0..j { @positions[i].is_apart_from(@positions[j], @grid.gap) }
@@ -143,8 +150,7 @@ pub fn Layout.card_width(self, span: Span) -> Int {
 pub fn Layout.append(edit self, cards: [Card]) {
   claim terminates
 
-  // No earlier card moves, and each new one gets a rectangle of the size that it asked for.
-  claim (old @positions).is_prefix_of(@positions)
+  // Each new card gets a rectangle of the size that it asked for.
   claim @positions.size == old @positions.size + cards.size
   claim every i, card in cards {
     @positions[old @positions.size + i].is_sized_for(card, @grid)
@@ -156,7 +162,6 @@ pub fn Layout.append(edit self, cards: [Card]) {
   }
 
   claim every span: Span { @card_width(span) == (old self).card_width(span) }
-  claim @grid == old @grid and @max_distance == old @max_distance
 
   // It's the same as adding the cards one at a time, from which proved.stet shows the batch rule.
   claim identical(some(self), (old self).after_each(cards))
@@ -205,8 +210,7 @@ fn Layout.without_gap(self, end: Int) -> Int {
 }
 
 fn Layout.add(edit self, card: Card) {
-  claim @grid == old @grid and @max_distance == old @max_distance
-  claim @positions.size == old @positions.size + 1 and (old @positions).is_prefix_of(@positions)
+  claim @positions.size == old @positions.size + 1
   claim @positions[old @positions.size].is_sized_for(card, @grid)
 
   position = @position_for(card)

@@ -1,3 +1,5 @@
+import random
+
 // Returns a layout of columns that are 100 wide.
 fn laid_out(columns: Int, cards: [Card], gap: Gap = 0, max_distance: Size = 12) -> Layout {
   width = columns * (100 + gap) - gap
@@ -158,4 +160,24 @@ test "the shortest column keeps up in a feed that has only wide cards" {
   layout =
     laid_out(columns, List.filled(300, wide(100, span: each(2..6))), max_distance: max_distance)
   expect layout.height() - layout.shortest_column_end() <= (max_distance + columns) * 100
+}
+
+type Few = Int where 1 <= it <= 12
+type Little = Int where 0 <= it <= 12
+
+test "the shortest column keeps up with wide cards of mixed heights and spans" (
+  columns: Few,
+  gap: Little,
+  max_distance: Little,
+  tallest: Few,
+  seed: Int,
+) {
+  var layout = laid_out(columns, [], gap, max_distance), rng = random.new(seed)
+  narrowest = 2 + rng.below(4)
+  choices = 1 + rng.below(3)
+  for _ in 0..100 {
+    layout.append([wide(1 + rng.below(tallest), span: narrowest + rng.below(choices))])
+    behind = layout.height() - layout.shortest_column_end()
+    expect behind <= (max_distance + columns) * (tallest + gap)
+  }
 }

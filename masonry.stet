@@ -255,6 +255,7 @@ fn Layout.position_for(self, card: Card) -> Position {
       every higher in 0..y { not @accepts(tried, span, higher, rows) }
     }
 
+    // Of the places so far that are this high, `column` is the one that wins the tie.
     invariant every tried in 0..other {
       if @accepts(tried, span, y, rows) { is_preferred(column, tried, span, stranded) }
     }

@@ -61,8 +61,6 @@ proof fn near_turn_counts_cards(layout: Layout, column: Int, y: Int) {
   as_read = order.map(turn => layout.positions[turn])
   permutation_map(order, range_list(0, n), turn => layout.positions[turn])
   prove range_list(0, n).map(turn => layout.positions[turn]) == layout.positions
-  prove as_read.count(p => not p.precedes(y, column))
-    == layout.positions.count(p => not p.precedes(y, column))
 
   // The cards that it would pass are all at the end of the reading order.
   kept = n - layout.max_distance
@@ -73,7 +71,6 @@ proof fn near_turn_counts_cards(layout: Layout, column: Int, y: Int) {
     } else {
       prove every p in as_read[kept - 1..] { not p.precedes(y, column) }
       prove as_read[kept - 1..].count(p => not p.precedes(y, column)) == layout.max_distance + 1
-      prove as_read.count(p => not p.precedes(y, column)) > layout.max_distance
     }
   }
 }

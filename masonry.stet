@@ -119,7 +119,7 @@ pub type Layout {
       or any p in @positions { p.covers(c) and p.y + p.height + @grid.gap == column.end }
   }
 
-  // No card is put lower than it has to be, which keeps the sums far from overflowing.
+  // A card adds no more than its own rows to the layout's height, so sums are far from overflowing.
   claim every column in @columns { column.end <= @positions.size * most_rows }
 
 pub fn Layout.new(options: Options) -> Layout {
@@ -136,6 +136,8 @@ pub fn Layout.column_count(self) -> Int { @grid.column_count }
 
 // Returns how wide a card of this span will be, so that its height can be measured first.
 pub fn Layout.card_width(self, span: Span) -> Int {
+  claim never panics
+
   // It's the columns that the card covers and the gaps between them, whatever has been placed.
   spec covered = min(span, @grid.column_count)
   claim result == covered * @grid.column_width + (covered - 1) * @grid.gap
@@ -176,6 +178,8 @@ pub fn Layout.append(edit self, cards: [Card]) {
 // Returns the y at which the shortest column ends, which is 0 while any column is empty. Load more
 // cards when the bottom of the screen comes near it.
 pub fn Layout.shortest_column_end(self) -> Int {
+  claim never panics
+
   // Every column has a card that reaches this far, and one column has no card that goes further.
   claim result >= 0
   claim result == 0 or every c in 0..@column_count() {
@@ -193,6 +197,7 @@ pub fn Layout.shortest_column_end(self) -> Int {
 
 // Returns the y at which the tallest column ends, which is the height to give the container.
 pub fn Layout.height(self) -> Int {
+  claim never panics
   claim every p in @positions { p.y + p.height <= result }
   claim result == 0 or any p in @positions { p.y + p.height == result }
 

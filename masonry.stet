@@ -132,7 +132,11 @@ pub fn Layout.new(options: Options) -> Layout {
   Layout { grid, max_distance: options.max_distance, columns, positions: [], reading_order: [] }
 }
 
-pub fn Layout.column_count(self) -> Int { @grid.column_count }
+pub fn Layout.column_count(self) -> Int {
+  claim never panics
+
+  @grid.column_count
+}
 
 // Returns how wide a card of this span will be, so that its height can be measured first.
 pub fn Layout.card_width(self, span: Span) -> Int {

@@ -15,6 +15,7 @@
 5. Each card goes as high as those rules let it.
 6. The reading order has every card once, from top to bottom and then from left to right.
 7. The reported end of the shortest column is where that column's lowest card really ends.
+8. A card gets the width that `card_width` gave for it before it was appended.
 
 ## Other rules
 - Of several equally high places, a card takes the leftmost. But if the shortest column has fallen

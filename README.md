@@ -65,6 +65,9 @@ demo/main.stet loads a feed until it fills a screen, and draws it. Build it with
 - A card that spans more columns than there are is narrowed to fit.
 - A hole is any space above a card in its column. `max_distance` doesn't hold back a card that goes
   at the end of its columns.
+- In a feed that has only wide cards, a column may stop growing until more than `max_distance` cards
+  lie past its end. So with a very large `max_distance`, a loader that waits for the shortest column
+  loads about that many cards before it stops.
 - When the container's width or a card's height changes, make a new layout and append the cards again.
 
 A million cards in five columns take about half a second. A card's cost grows with the number of
@@ -75,21 +78,42 @@ length.
 
 For every layout and every batch:
 - Cards never overlap. They stay a gap apart, and inside the container.
-- Appending never moves an earlier card. Each new one gets its height and its span, at the width
-  that `card_width` gives.
-- However cards are divided into batches, the layout is the same as if they came at once.
-- A card that fills a hole is never read more than `max_distance` places ahead of its turn.
+- No method moves an earlier card.
+- Each new card gets its height and its span, at the width that `card_width` gave before it was
+  appended. That width is the same whatever has been placed, even if nothing has.
+- However cards are divided into batches, the layout is the same as if they came at once, down to
+  the holes that it remembers.
+- A card that fills a hole is read ahead of at most `max_distance` earlier cards.
 - Each card goes as high as those rules allow.
+- Of several equally high places, it takes the one that NOTES.md describes, which is usually the
+  leftmost. So the rules leave each card exactly one place.
 - The reading order has every card once, from top to bottom and then from left to right.
 - `shortest_column_end` and `height` are where the shortest and the tallest column's cards end.
 - The columns are as many and as wide as fit, and no narrower than the minimum unless the container is.
-- Appending always ends, and no index or sum goes out of range. That the layout stays under 2^63
-  pixels tall is checked on every call, and it takes over 2^37 cards to get there.
+- Appending always ends, and no index or sum goes out of range. No call panics in a feed of up to
+  2^37 cards.
+
+The rules for where a card goes are written out in proofs/rules.stet, from the cards alone.
+
+### Where the proofs stop
+
+- They start from a `Card` and `Options` that have been built. That their numbers are in range is
+  checked where you build them.
+- Past 2^37 cards, that the layout stays under 2^63 pixels tall is checked for each card, and
+  `append` panics if it wouldn't. The other rules hold for every call that returns.
+- The batch rule compares real calls of `append`, in proved.stet. Its proof goes through the helper
+  `Layout.with_card`, which is proved to return. Only the standard library's claims are assumed.
+- They say nothing about time or memory, and a call can still run out of memory.
 
 ## What's only tested
 
-- Which of several equally high places a card takes. tests/model.tests compares whole layouts with
-  a slow model that tries every pixel.
-- That the shortest column keeps growing in a feed that has only wide cards.
+- The defaults of `gap`, `max_distance` and `span`, and the limits on lengths.
+- The example above. test/readme.sh runs it in a new program, and compares what it prints.
+- That the shortest column keeps growing in a feed that has only wide cards. The tests let it fall
+  behind the tallest by `max_distance` cards, and one more for each column.
 - How tightly cards pack. test/large.stet requires a million random cards and their gaps to cover
-  97% of the area, and prints how long they take.
+  97% of the area. It prints how long they take, but nothing checks that.
+- The demo.
+
+As a check on the claims themselves, tests/model.tests compares whole layouts with a slow model
+that tries every pixel.

@@ -189,3 +189,24 @@ test "the shortest column keeps up with wide cards of mixed heights and spans" (
     expect behind <= (max_distance + columns) * (tallest + gap)
   }
 }
+
+type Percent = Int where 0 <= it <= 100
+
+test "the shortest column keeps up in any feed, however far back holes may be filled" (
+  columns: Few,
+  gap: Little,
+  max_distance: Size,
+  tallest: Few,
+  percent_wide: Percent,
+  seed: Int,
+) {
+  var layout = laid_out(columns, [], gap, max_distance), rng = random.new(seed)
+  narrowest = 2 + rng.below(4)
+  choices = 1 + rng.below(3)
+  for _ in 0..200 {
+    span = if rng.below(100) < percent_wide { narrowest + rng.below(choices) } else { 1 }
+    layout.append([Card { height: 1 + rng.below(tallest), span }])
+    behind = layout.height() - layout.shortest_column_end()
+    expect behind <= (min(max_distance, 12) + columns) * (tallest + gap)
+  }
+}

@@ -16,11 +16,12 @@
 6. The reading order has every card once, from top to bottom and then from left to right.
 7. The reported end of the shortest column is where that column's lowest card really ends.
 8. A card gets the width that `card_width` gave for it before it was appended.
+9. The shortest column keeps growing as cards are appended, whatever `max_distance` is.
 
 ## Other rules
-- Of several equally high places, a card takes the leftmost. But if the shortest column has fallen
-  so far behind that a card at its end would be too far from its turn, a place that covers that
-  column comes first. That keeps the shortest column growing in a feed that has only wide cards.
+- Of several equally high places, a card takes the leftmost. But once a card at the end of the
+  shortest column would be read ahead of more than 12 cards, or more than `max_distance` if that's
+  less, a place that covers that column comes first. That keeps it growing among wide cards.
 - If the top of a hole is too far from a card's turn, the card may still take a lower part of it,
   with blank space above. That's level with the last card that it mustn't pass, or a pixel lower if
   it's to that card's left.

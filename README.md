@@ -65,9 +65,8 @@ demo/main.stet loads a feed until it fills a screen, and draws it. Build it with
 - A card that spans more columns than there are is narrowed to fit.
 - A hole is any space above a card in its column. `max_distance` doesn't hold back a card that goes
   at the end of its columns.
-- In a feed that has only wide cards, a column may stop growing until more than `max_distance` cards
-  lie past its end. So with a very large `max_distance`, a loader that waits for the shortest column
-  loads about that many cards before it stops.
+- Among many wide cards, the shortest column may stop growing for a while. A loader that waits for
+  it may load about 12 cards more than the screen needs, and a few more with many columns.
 - When the container's width or a card's height changes, make a new layout and append the cards again.
 
 A million cards in five columns take about half a second. A card's cost grows with the number of
@@ -109,8 +108,8 @@ The rules for where a card goes are written out in proofs/rules.stet, from the c
 
 - The defaults of `gap`, `max_distance` and `span`, and the limits on lengths.
 - The example above. test/readme.sh runs it in a new program, and compares what it prints.
-- That the shortest column keeps growing in a feed that has only wide cards. The tests let it fall
-  behind the tallest by `max_distance` cards, and one more for each column.
+- That the shortest column keeps growing, so that a loader stops. The tests let it fall behind the
+  tallest by 12 cards, or `max_distance` if that's less, and one more for each column.
 - How tightly cards pack. test/large.stet requires a million random cards and their gaps to cover
   97% of the area. It prints how long they take, but nothing checks that.
 - The demo.

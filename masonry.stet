@@ -10,6 +10,10 @@ part proofs/definitions, proofs/lemmas, proofs/rules
 import ./column { Column, first_shared_fit, occupy_all, shortest, tallest_end }
 import ./grid { Grid }
 
+// How many cards may lie past the shortest column's end before it's stranded, if `max_distance`
+// isn't less. More would pack hardly any tighter, and would have a loader fetch that many more.
+const most_past_shortest = 12
+
 // From 1 to 2^24 pixels. `Length.of(n)` is none for any other number.
 pub type Length = grid.Length
 
@@ -286,14 +290,15 @@ fn Layout.position_for(self, card: Card) -> Position {
   position
 }
 
-// Returns the shortest column, if its end has fallen out of reach. Without this, a run of wide
+// Returns the shortest column, if too many cards lie past its end. Without this, a run of wide
 // cards would pile up beside it, and a caller who loads until the shortest column grows would never
 // stop.
 fn Layout.stranded_column(self) -> Int? {
   claim every c: Int { @is_stranded(c) == (result == c) }
 
   column = shortest(@columns)
-  if @columns[column].end < @reach(column) { column } else { none }
+  distance = min(@max_distance, most_past_shortest)
+  if @columns[column].end < @reach(column, distance) { column } else { none }
 }
 
 // Returns the highest that a card can go if it starts in this column. It may always go below the
@@ -305,19 +310,19 @@ fn Layout.highest_y(self, column: Int, span: Int, rows: Int) -> Int {
   claim result <= @positions.size * most_rows
 
   covered = @columns[column..column + span]
-  first_shared_fit(covered, min(@reach(column), tallest_end(covered)), rows)
+  first_shared_fit(covered, min(@reach(column, @max_distance), tallest_end(covered)), rows)
 }
 
-// Returns the first y at which the next card, if it starts in this column, is close enough to its
-// turn. From there on, it's read after all but `max_distance` of the earlier cards.
-fn Layout.reach(self, column: Int) -> Int {
+// Returns the first y at which the next card, if it starts in this column, is within this distance
+// of its turn. From there on, it's read after all but that many of the earlier cards.
+fn Layout.reach(self, column: Int, distance: Size) -> Int {
   claim result >= 0
   claim every y: Int {
-    if y >= 0 { @is_near_turn(column, y) == (y >= result) }
+    if y >= 0 { @is_near_turn(column, y, distance) == (y >= result) }
   }
 
-  if @reading_order.size <= @max_distance { return 0 }
-  barrier = @positions[@reading_order[@reading_order.size - @max_distance - 1]]
+  if @reading_order.size <= distance { return 0 }
+  barrier = @positions[@reading_order[@reading_order.size - distance - 1]]
   prove barrier.covers(barrier.column) and barrier.y < @columns[barrier.column].end
   if column > barrier.column { barrier.y } else { barrier.y + 1 }
 }

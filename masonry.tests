@@ -154,6 +154,14 @@ test "a run of wide cards moves over once the column beside it is out of reach" 
   expect layout.shortest_column_end() == 400
 }
 
+test "a run of wide cards moves over once 13 lie past the column beside it, at a large distance" {
+  layout = laid_out(3, List.filled(15, wide(100)) + [small(100)], max_distance: each(14, 1 << 56))
+  expect layout.places()[13..15] == [(0, 1300), (1, 1400)]
+
+  // The space that they left is now a hole, which is filled as any other is.
+  expect layout.places()[15] == (2, 0)
+}
+
 test "the shortest column keeps up in a feed that has only wide cards" {
   columns = each(2..10)
   max_distance = each(0, 1, 12)

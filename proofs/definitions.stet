@@ -65,9 +65,10 @@ spec fn Position.is_sized_for(self, card: Card, grid: Grid) -> Bool {
   @height == card.height and @span == min(card.span, grid.column_count)
 }
 
-// Whether a card that went here next would be near its turn, going by the recorded reading order.
-spec fn Layout.is_near_turn(self, column: Int, y: Int) -> Bool {
-  every rank in 0..@reading_order.size - @max_distance {
+// Whether a card that went here next would be within this distance of its turn, going by the
+// recorded reading order.
+spec fn Layout.is_near_turn(self, column: Int, y: Int, distance: Size) -> Bool {
+  every rank in 0..@reading_order.size - distance {
     @positions[@reading_order[rank]].precedes(y, column)
   }
 }
@@ -80,7 +81,7 @@ spec fn Layout.is_past_ends(self, column: Int, span: Int, y: Int) -> Bool {
 spec fn Layout.accepts(self, column: Int, span: Int, y: Int, rows: Int) -> Bool {
   y >= 0
     and @has_room(column, span, y, rows)
-    and (@is_past_ends(column, span, y) or @is_near_turn(column, y))
+    and (@is_past_ends(column, span, y) or @is_near_turn(column, y, @max_distance))
 }
 
 spec fn Layout.has_room(self, column: Int, span: Int, y: Int, rows: Int) -> Bool {
@@ -92,7 +93,7 @@ spec fn Layout.is_stranded(self, column: Int) -> Bool {
   0 <= column < @columns.size
     and every c in 0..@columns.size { @columns[column].end <= @columns[c].end }
     and every c in 0..column { @columns[column].end < @columns[c].end }
-    and not @is_near_turn(column, @columns[column].end)
+    and not @is_near_turn(column, @columns[column].end, min(@max_distance, most_past_shortest))
 }
 
 // Whether a card that starts in column `first` is preferred to an equally high one at `other`.

@@ -15,7 +15,7 @@ proof fn follows_the_rules(layout: Layout, new: Position) {
 
   claim every p in layout.positions { p.is_apart_from(new, layout.grid.gap) }
   claim every p in layout.positions {
-    if p.is_below(new) { layout.is_near_turn(new.column, new.y) }
+    if p.is_below(new) { layout.is_near_turn(new.column, new.y, layout.max_distance) }
   }
 
   claim layout.scene().is_highest_allowed(new)
@@ -36,7 +36,7 @@ proof fn accepts_what_is_allowed(layout: Layout, column: Int, span: Int, y: Int,
   claim layout.scene().allows(column, span, y, height)
     == layout.accepts(column, span, y, height + layout.grid.gap)
 
-  near_turn_counts_cards(layout, column, y)
+  near_turn_counts_cards(layout, column, y, layout.max_distance)
 
   gap = layout.grid.gap
   bottom = y + height + gap
@@ -53,8 +53,8 @@ proof fn accepts_what_is_allowed(layout: Layout, column: Int, span: Int, y: Int,
 }
 
 // The reading order gives the same verdict as counting the cards that would be passed.
-proof fn near_turn_counts_cards(layout: Layout, column: Int, y: Int) {
-  claim layout.is_near_turn(column, y) == layout.scene().is_near_turn(column, y)
+proof fn near_turn_counts_cards(layout: Layout, column: Int, y: Int, distance: Size) {
+  claim layout.is_near_turn(column, y, distance) == layout.scene().is_near_turn(column, y, distance)
 
   n = layout.positions.size
   order = layout.reading_order.map(turn => Int(turn))
@@ -63,14 +63,14 @@ proof fn near_turn_counts_cards(layout: Layout, column: Int, y: Int) {
   prove range_list(0, n).map(turn => layout.positions[turn]) == layout.positions
 
   // The cards that it would pass are all at the end of the reading order.
-  kept = n - layout.max_distance
+  kept = n - distance
   if kept > 0 {
-    if layout.is_near_turn(column, y) {
+    if layout.is_near_turn(column, y, distance) {
       prove as_read[..kept].count(p => not p.precedes(y, column)) == 0
-      prove as_read.count(p => not p.precedes(y, column)) <= layout.max_distance
+      prove as_read.count(p => not p.precedes(y, column)) <= distance
     } else {
       prove every p in as_read[kept - 1..] { not p.precedes(y, column) }
-      prove as_read[kept - 1..].count(p => not p.precedes(y, column)) == layout.max_distance + 1
+      prove as_read[kept - 1..].count(p => not p.precedes(y, column)) == distance + 1
     }
   }
 }
@@ -98,9 +98,10 @@ proof fn breaks_ties(layout: Layout, new: Position, stranded: Int?) {
   claim layout.scene().wins_ties(new)
 
   scene = layout.scene()
+  distance = min(layout.max_distance, most_past_shortest)
   prove every c in 0..layout.columns.size { scene.end_of(c) == layout.columns[c].end }
   prove every c in 0..layout.columns.size { scene.is_stranded(c) == (stranded == c) } by {
-    near_turn_counts_cards(layout, c, layout.columns[c].end)
+    near_turn_counts_cards(layout, c, layout.columns[c].end, distance)
     prove scene.is_stranded(c) == layout.is_stranded(c)
   }
 

@@ -16,9 +16,9 @@ spec fn Scene.before(self, turn: Int) -> Scene {
   Scene { ..self, cards: @cards[..turn] }
 }
 
-// Whether a new card at this place would be read ahead of at most `max_distance` of the cards.
-spec fn Scene.is_near_turn(self, column: Int, y: Int) -> Bool {
-  @cards.count(p => not p.precedes(y, column)) <= @max_distance
+// Whether a new card at this place would be read ahead of at most `distance` of the cards.
+spec fn Scene.is_near_turn(self, column: Int, y: Int, distance: Int) -> Bool {
+  @cards.count(p => not p.precedes(y, column)) <= distance
 }
 
 // Whether the rules let a new card go here. It has to be clear of the others, and near its turn
@@ -33,7 +33,7 @@ spec fn Scene.allows(self, column: Int, span: Int, y: Int, height: Int) -> Bool 
   y >= 0
     and 0 <= column <= @grid.column_count - span
     and is_clear
-    and (not is_in_hole or @is_near_turn(column, y))
+    and (not is_in_hole or @is_near_turn(column, y, @max_distance))
 }
 
 spec fn Scene.is_highest_allowed(self, p: Position) -> Bool {
@@ -59,13 +59,13 @@ spec fn Scene.end_of(self, column: Int) -> Int {
   if last.covers(column) { max(end, last.y + last.height + @grid.gap) } else { end }
 }
 
-// Whether this is the leftmost of the shortest columns, and a card at its end wouldn't be near its
-// turn.
+// Whether this is the leftmost of the shortest columns, and a card at its end would be read ahead
+// of more than `max_distance` cards, or more than 12.
 spec fn Scene.is_stranded(self, column: Int) -> Bool {
   0 <= column < @grid.column_count
     and every c in 0..@grid.column_count { @end_of(column) <= @end_of(c) }
     and every c in 0..column { @end_of(column) < @end_of(c) }
-    and not @is_near_turn(column, @end_of(column))
+    and not @is_near_turn(column, @end_of(column), min(@max_distance, 12))
 }
 
 spec fn Scene.covers_stranded(self, column: Int, span: Int) -> Bool {

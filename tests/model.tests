@@ -31,7 +31,7 @@ fn next_spot(rules: Rules, placed: [Spot], card: Card) -> Spot {
   ends = List.filled_by(rules.columns, column => column_end(placed, column))
   shortest = ends.find_min_by(end => end) else panic("there's a column")
   next_y = if ends[shortest] == 0 { 0 } else { ends[shortest] + rules.gap }
-  is_stranded = cards_read_after(placed, next_y, shortest) > rules.max_distance
+  is_stranded = cards_read_after(placed, next_y, shortest) > min(rules.max_distance, 12)
 
   var y = 0
   loop {

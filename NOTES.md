@@ -4,8 +4,12 @@
 - **What is a card's "distance from its turn"?** It's taken to be places in the reading order, and
   not pixels: the number of earlier cards that it's read ahead of.
 - **Does that limit apply outside holes?** SPEC.md gives it only for holes, so a card may always go
-  at the end of its columns, even if that's ahead of many earlier cards. Nor is there a limit on how
-  many later cards come to be read ahead of a card.
+  at the end of its columns, even if that's ahead of many earlier cards. Beside one very tall card,
+  card 42 can be read fourth with a `max_distance` of 0. A limit here would leave that column blank.
+- **Does "stays within the allowed distance" also mean behind its turn?** It's taken to mean only
+  ahead. Any number of later cards may come to be read before a card, even one that filled a hole:
+  with a `max_distance` of 2, card 3 can end up 44 places late. The alternative is to close a hole
+  once filling it would push a card too far back, which leaves more blank space.
 
 ## Rules that must always hold
 1. Cards never overlap, and never stick out of the container.

@@ -148,6 +148,19 @@ test "the lower part of a hole is used if its top is too far from the card's tur
   expect on_left.places()[3..] == [(2, 50), (0, 200), (0, 51)]
 }
 
+// These two show the cases that NOTES.md asks the owner about.
+test "a card at the end of its column may be any distance ahead of its turn" {
+  cards = [small(10), small(1000)] + List.filled(40, wide(20)) + [small(20)]
+  layout = laid_out(4, cards, max_distance: 0)
+  expect layout.places()[42] == (0, 10) and layout.reading_order[3] == 42
+}
+
+test "a card that filled a hole may fall any distance behind its turn" {
+  cards = [small(1000), small(900), wide(10, span: 3), wide(100)] + List.filled(45, small(20))
+  layout = laid_out(3, cards, max_distance: 2)
+  expect layout.places()[2..4] == [(0, 1000), (1, 900)] and layout.reading_order[47] == 3
+}
+
 test "a run of wide cards moves over once the column beside it is out of reach" {
   layout = laid_out(3, List.filled(5, wide(100)), max_distance: 1)
   expect layout.places() == [(0, 0), (0, 100), (0, 200), (1, 300), (0, 400)]

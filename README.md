@@ -59,19 +59,21 @@ demo/main.stet loads a feed until it fills a screen, and draws it. Build it with
 | `gap` | 0 | The space between cards, across and down. There's none at the edges. |
 | `max_distance` | 12 | How many places ahead of its turn in the reading order a card may come by filling a hole. With 0, no hole is filled. |
 
-- Lengths are whole pixels from 1 to 2^24, and a gap may be 0. A number that's out of range panics
-  where you build the `Card` or `Options`, so pass outside numbers through `Length.of`, `Gap.of` or
-  `Span.of`.
+- Lengths are whole pixels from 1 to 2^24, and a gap may be 0. A span is at least 1, and
+  `max_distance` is from 0 to 2^56. A number that's out of range panics where you build the `Card` or
+  `Options` or call `card_width`, so pass outside numbers through `Length.of`, `Gap.of`, `Span.of` or
+  `Size.of`.
 - A card that spans more columns than there are is narrowed to fit.
 - A hole is any space above a card in its column. `max_distance` doesn't hold back a card that goes
-  at the end of its columns.
-- Among many wide cards, the shortest column may stop growing for a while. A loader that waits for
-  it may load about 12 cards more than the screen needs, and a few more with many columns.
+  at the end of its columns, and doesn't limit how many later cards are read ahead of a card.
+- Among many wide cards, the shortest column may stop growing until about 12 cards lie past its end,
+  or for longer beside a very tall card. A loader that waits for it loads those cards too.
 - When the container's width or a card's height changes, make a new layout and append the cards again.
 
 A million cards in five columns take about half a second. A card's cost grows with the number of
-columns times its span, and with the holes within `max_distance` of it, but hardly with the feed's
-length.
+columns times its span, with the holes within `max_distance` of it, and with the cards that it's read
+ahead of. So the feed's length hardly matters unless `max_distance` is as large as the feed. Then
+every old hole is searched, and 100,000 cards take a quarter of a second, but a million about 20 s.
 
 ## What's proved
 
@@ -96,8 +98,8 @@ The rules for where a card goes are written out in proofs/rules.stet, from the c
 
 ### Where the proofs stop
 
-- They start from a `Card` and `Options` that have been built. That their numbers are in range is
-  checked where you build them.
+- They start from numbers that are in range. That's checked where you build a `Card` or `Options`,
+  or pass a span to `card_width`.
 - Past 2^37 cards, that the layout stays under 2^63 pixels tall is checked for each card, and
   `append` panics if it wouldn't. The other rules hold for every call that returns.
 - The batch rule compares real calls of `append`, in proved.stet. Its proof goes through the helper

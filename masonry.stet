@@ -273,8 +273,9 @@ fn Layout.position_for(self, card: Card) -> Position {
       if @accepts(tried, span, y, rows) { is_preferred(column, tried, span, stranded) }
     }
 
-    invariant column < other and y <= @positions.size * most_rows
+    // The best place so far is one where the card may go.
     invariant 0 <= column <= @grid.column_count - span and @accepts(column, span, y, rows)
+    invariant column < other and y <= @positions.size * most_rows
 
     other_y = @highest_y(other, span, rows)
     wins_tie = stranded is some(at) and column + span <= at and other <= at < other + span

@@ -1,34 +1,44 @@
 # Notes
 
 ## Open questions
-- **What is a card's "distance from its turn"?** It's taken to be places in the reading order, and
-  not pixels: the number of earlier cards that it's read ahead of.
-- **Does that limit apply outside holes?** SPEC.md gives it only for holes, so a card may always go
-  at the end of its columns, even if that's ahead of many earlier cards. Beside one very tall card,
-  card 42 can be read fourth with a `max_distance` of 0. A limit here would leave that column blank.
-- **Does "stays within the allowed distance" also mean behind its turn?** It's taken to mean only
-  ahead. Any number of later cards may come to be read before a card, even one that filled a hole:
-  with a `max_distance` of 2, card 3 can end up 44 places late. The alternative is to close a hole
-  once filling it would push a card too far back, which leaves more blank space.
+None.
 
 ## Rules that must always hold
-1. Cards never overlap, and never stick out of the container.
+1. After any mix of appends, height changes and removals, cards stay a gap apart and inside the
+   container.
 2. Appending a batch never moves a card that's already shown.
-3. Adding cards in several batches gives exactly the same layout as adding them at once.
-4. A card fills a hole only if it stays within the allowed distance from its turn.
-5. Each card goes as high as those rules let it.
-6. The reading order has every card once, from top to bottom and then from left to right.
+3. Between changes, adding cards in several batches gives exactly the same layout as adding them at
+   once.
+4. A card fills a hole only if, when it's placed, it's within the allowed distance from its turn.
+5. Each card is placed as high as those rules let it, among the cards as they then stand.
+6. The reading order has every card that isn't removed once, from top to bottom and then from left
+   to right.
 7. The reported end of the shortest column is where that column's lowest card really ends.
 8. A card gets the width that `card_width` gave for it before it was appended.
 9. The shortest column keeps growing as cards are appended, whatever `max_distance` is.
+10. A change, which is a new height or a removal, never moves a card sideways or past another in its
+    column. It reports exactly the cards that it moved.
+11. After a change, every remaining card is exactly as far below its resting place as it was just
+    before. That place is a gap below the lowest bottom of the cards above it in its columns, or 0.
+12. Changing a card's height and then changing it back, with nothing in between, restores the layout
+    exactly, and later cards land where they would have.
+13. A card's number never changes, and is never used again. A change to a number that was never
+    given out, or is a removed card's, is refused without a crash, and nothing changes.
 
 ## Other rules
-- Of several equally high places, a card takes the leftmost. But once a card at the end of the
+- A card's distance from its turn is counted in places of the reading order, and not in pixels. It's
+  the number of earlier cards that it's read ahead of, leaving out removed ones.
+- The distance only limits the filling of holes. A card may always go at the end of its columns, so
+  beside one very tall card, card 42 can be read fourth with a `max_distance` of 0. Sliding isn't
+  filling a hole, and no distance limits it.
+- The distance only limits how far ahead of its turn a card is. Any number of later cards may come
+  to be read before it, even if it filled a hole.
+- Of several equally high places, a new card takes the leftmost. But once a card at the end of the
   shortest column would be read ahead of more than 12 cards, or more than `max_distance` if that's
   less, a place that covers that column comes first. That keeps it growing among wide cards.
 - If the top of a hole is too far from a card's turn, the card may still take a lower part of it,
   with blank space above. That's level with the last card that it mustn't pass, or a pixel lower if
   it's to that card's left.
 - All columns are equally wide. The pixels left over, fewer than one for each column, are on the right.
-- A card can't have a height of 0. That usually means it hasn't been measured, and since cards never
-  move, it would have no room once it was.
+- A card can't have a height of 0. Give one that hasn't been measured a guess, and change it later.
+  To make one take no room, remove it.

@@ -148,7 +148,7 @@ test "the lower part of a hole is used if its top is too far from the card's tur
   expect on_left.places()[3..] == [(2, 50), (0, 200), (0, 51)]
 }
 
-// These two show the cases that NOTES.md asks the owner about.
+// These two show what `max_distance` doesn't limit.
 test "a card at the end of its column may be any distance ahead of its turn" {
   cards = [small(10), small(1000)] + List.filled(40, wide(20)) + [small(20)]
   layout = laid_out(4, cards, max_distance: 0)

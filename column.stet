@@ -85,6 +85,20 @@ pub fn occupy_all(edit columns: List<Column>, first: Size, span: Int, top: Int, 
   for column in first..first + span { columns[column].occupy(top, bottom) }
 }
 
+// Frees the rows of the lowest card, which starts at `top`. A hole just above it is a hole no more.
+pub fn Column.vacate(edit self, top: Int) {
+  @end = top
+  if @holes.last() is some(hole) and hole.bottom == top {
+    @end = hole.top
+    _ = @holes.pop()
+  }
+}
+
+// Frees the rows of a card that's the lowest in `span` columns, starting at `first`.
+pub fn vacate_all(edit columns: List<Column>, first: Size, span: Int, top: Int) {
+  for column in first..first + span { columns[column].vacate(top) }
+}
+
 // Returns the index of the column that ends highest, and the first if there's a tie.
 pub fn shortest(columns: [Column]) -> Int {
   require not columns.is_empty()

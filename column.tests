@@ -32,3 +32,31 @@ test "it agrees with a set of the rows that are taken" (steps: List<(u8, Rows)>)
     for row in top..top + rows { taken.add(row) }
   }
 }
+
+test "taking off the lowest card also forgets the hole above it" {
+  var column = Column.new()
+  column.occupy(5, 10)
+  column.occupy(40, 50)
+  column.occupy(50, 60)
+
+  column.vacate(50)
+  expect column.end == 50 and column.holes.size == 2
+  column.vacate(40)
+  expect column.end == 10 and column.holes == [Hole { top: 0, bottom: 5 }]
+  column.vacate(5)
+  expect column == Column.new()
+}
+
+test "taking off the lowest card leaves the column as it was before it" (cards: List<(u8, Rows)>) {
+  var column = Column.new(), history = List<(Column, Int)>()
+  for (skipped, rows) in cards {
+    top = column.end + skipped
+    history.push((column, top))
+    column.occupy(top, top + rows)
+  }
+
+  while history.pop() is some((before, top)) {
+    column.vacate(top)
+    expect column == before
+  }
+}

@@ -1,13 +1,14 @@
 // Lays out an endless feed of cards in columns. Each card goes as high as it can, and stays there
-// when more cards are appended. Lengths are whole pixels, from the container's top left corner.
+// when more cards are appended. When a card changes, those below it only slide up or down. Lengths
+// are whole pixels, from the container's top left corner.
 
 pub module
 
 must only panic explicitly
 
-part proofs/definitions, proofs/lemmas, proofs/rules
+part sliding, proofs/definitions, proofs/lemmas, proofs/rules
 
-import ./column { Column, first_shared_fit, occupy_all, shortest, tallest_end }
+import ./column { Column, first_shared_fit, occupy_all, shortest, tallest_end, vacate_all }
 import ./grid { Grid }
 
 // How many cards may lie past the shortest column's end before it's stranded, if `max_distance`
@@ -42,6 +43,9 @@ pub data Card { height: Length, span: Span = 1 }
 // A card's rectangle, and the columns that it covers.
 pub data Position { x: Int, y: Int, width: Int, height: Length, column: Size, span: Span }
 
+// Why a change was refused, with the number that it named.
+pub type Refusal = no_such_card(Int)
+
 fn Position.is_read_before(self, other: Position) -> Bool {
   @y < other.y or (@y == other.y and @column < other.column)
 }
@@ -53,7 +57,7 @@ pub type Layout {
   // A card takes up its own rows and the gap below it.
   columns: List<Column>,
 
-  // Each card's position, in the order that the cards were appended.
+  // Each card's position, in the order that the cards were appended. Its index is its number.
   pub readonly positions: List<Position>,
 
   // Indexes into `positions`, from top to bottom and then from left to right. A new card may go in
@@ -183,6 +187,17 @@ pub fn Layout.append(edit self, cards: [Card]) {
   }
 }
 
+// Gives a card a new height, and slides the cards below it to suit. Returns the numbers of the
+// cards whose top moved, in ascending order. This card keeps its top, so it isn't among them.
+pub fn Layout.set_height(edit self, number: Int, height: Length) -> List<Size> fails Refusal {
+  rank = @rank_to_change(number)
+  slacks = lift(edit @columns, @positions, @reading_order, rank)
+  @positions[number].height = height
+  moved = put_back(edit @columns, edit @positions, @reading_order, rank, slacks, @grid.gap)
+  restore_order(edit @reading_order, @positions, rank)
+  moved
+}
+
 // Returns the y at which the shortest column ends, which is 0 while any column is empty. Load more
 // cards when the bottom of the screen comes near it.
 pub fn Layout.shortest_column_end(self) -> Int {
@@ -227,8 +242,7 @@ fn Layout.add(edit self, card: Card) {
   claim @positions[old @positions.size].is_sized_for(card, @grid)
 
   position = @position_for(card)
-  bottom =
-    position.y.checked_add(card.height + @grid.gap) else panic("a layout is under 2^63 pixels tall")
+  bottom = position.y.checked_add(card.height + @grid.gap) else too_tall()
   proof follows_the_rules(self, position)
   proof earlier_turns_stand(@scene(), position)
 
@@ -238,7 +252,15 @@ fn Layout.add(edit self, card: Card) {
   @positions.push(position)
 }
 
-// Returns where in the reading order a new card goes.
+fn too_tall() -> never { panic("a layout is under 2^63 pixels tall") }
+
+// Returns where in the reading order a card is, or refuses a number that can't be changed.
+fn Layout.rank_to_change(self, number: Int) -> Int fails Refusal {
+  position = @positions.get(number) else fail :no_such_card(number)
+  @rank_of(position)
+}
+
+// Returns where in the reading order a card at this position belongs.
 fn Layout.rank_of(self, position: Position) -> Int {
   claim never panics
 

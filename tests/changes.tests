@@ -1,0 +1,73 @@
+// Changes cards after they're placed, as a caller would.
+
+import masonry { Card, Layout, Length, Options }
+
+// Returns a layout of columns that are 100 wide.
+fn laid_out(columns: Int, cards: [Card], gap: Int = 0, max_distance: Size = 12) -> Layout {
+  width = columns * (100 + gap) - gap
+  var layout = Layout.new(Options { width, min_column_width: 100, gap, max_distance })
+  layout.append(cards)
+  layout
+}
+
+fn small(height: Length) -> Card { Card { height } }
+fn wide(height: Length, span: Int = 2) -> Card { Card { height, span } }
+
+// Returns each card's column and y.
+fn places(layout: Layout) -> List<(Int, Int)> { layout.positions.map(p => (Int(p.column), p.y)) }
+
+// Two columns. The wide card rests on the first, and has 40 pixels to spare in the second.
+fn sample(max_distance: Size = 12) -> Layout {
+  laid_out(2, [small(300), small(100), wide(150), small(150), small(50)], 10, max_distance)
+}
+
+test "the sample starts the same at either distance" {
+  expect places(sample(each(1, 12))) == [(0, 0), (1, 0), (0, 310), (1, 110), (0, 470)]
+}
+
+test "a card that grows uses up the blank space before it pushes a wide card down" {
+  var layout = sample()
+  expect layout.set_height(3, 190) == []
+  expect places(layout) == places(sample()) and layout.positions[3].height == 190
+
+  expect layout.set_height(3, 250) == [2, 4]
+  expect places(layout) == [(0, 0), (1, 0), (0, 370), (1, 110), (0, 530)]
+  expect layout.shortest_column_end() == 520 and layout.height() == 580
+
+  expect layout.set_height(3, 150) == [2, 4]
+  expect layout.positions == sample().positions and layout.reading_order == sample().reading_order
+  expect layout.shortest_column_end() == 460 and layout.height() == 520
+}
+
+test "a wide card slides up until it rests on another card" {
+  var layout = sample()
+  expect layout.set_height(0, 100) == [2, 4]
+  expect places(layout) == [(0, 0), (1, 0), (0, 270), (1, 110), (0, 430)]
+  expect layout.shortest_column_end() == 420 and layout.height() == 480
+}
+
+test "a card in the lower part of a hole stays as far below its resting place" {
+  cards = [small(50), small(50), small(10), wide(150), wide(9, span: 3), small(20)]
+  var layout = laid_out(3, cards, max_distance: 1)
+  expect places(layout)[5] == (2, 50)
+  expect layout.set_height(2, 30) == [5] and places(layout)[5] == (2, 70)
+}
+
+test "the reading order follows the cards that slide" {
+  var layout = laid_out(2, [small(10), small(20), small(30), small(30)])
+  expect layout.reading_order == [0, 1, 2, 3]
+  expect layout.set_height(0, 21) == [2] and layout.reading_order == [0, 1, 3, 2]
+  expect layout.set_height(0, 20) == [2] and layout.reading_order == [0, 1, 2, 3]
+}
+
+test "a card that's given the height that it has moves nothing" {
+  var layout = sample()
+  expect layout.set_height(0, 300) == [] and layout.positions == sample().positions
+}
+
+test "a number that was never given out is refused" {
+  var layout = sample()
+  number = each(5, -1, Int.min_value(), Int.max_value())
+  expect layout.set_height(number, 10) fails :no_such_card(number)
+  expect layout.positions == sample().positions and layout.reading_order == sample().reading_order
+}

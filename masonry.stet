@@ -44,7 +44,7 @@ pub data Card { height: Length, span: Span = 1 }
 pub data Position { x: Int, y: Int, width: Int, height: Length, column: Size, span: Span }
 
 // Why a change was refused, with the number that it named.
-pub type Refusal = no_such_card(Int)
+pub type Refusal = no_such_card(Int) | removed(Int)
 
 fn Position.is_read_before(self, other: Position) -> Bool {
   @y < other.y or (@y == other.y and @column < other.column)
@@ -57,11 +57,12 @@ pub type Layout {
   // A card takes up its own rows and the gap below it.
   columns: List<Column>,
 
-  // Each card's position, in the order that the cards were appended. Its index is its number.
+  // Each card's position, in the order that the cards were appended. Its index is its number, so
+  // a removed card stays in this list, with the last position that it had.
   pub readonly positions: List<Position>,
 
-  // Indexes into `positions`, from top to bottom and then from left to right. A new card may go in
-  // the middle, but earlier cards keep their order.
+  // The numbers of the cards that aren't removed, from top to bottom and then from left to right. A
+  // new card may go in the middle, but doesn't change the order of the others.
   pub readonly reading_order: List<Size>,
 }
   // No method moves a card that's shown, or changes the terms on which it was placed.
@@ -190,12 +191,21 @@ pub fn Layout.append(edit self, cards: [Card]) {
 // Gives a card a new height, and slides the cards below it to suit. Returns the numbers of the
 // cards whose top moved, in ascending order. This card keeps its top, so it isn't among them.
 pub fn Layout.set_height(edit self, number: Int, height: Length) -> List<Size> fails Refusal {
-  rank = @rank_to_change(number)
-  slacks = lift(edit @columns, @positions, @reading_order, rank)
-  @positions[number].height = height
-  moved = put_back(edit @columns, edit @positions, @reading_order, rank, slacks, @grid.gap)
-  restore_order(edit @reading_order, @positions, rank)
-  moved
+  @change(@rank_to_change(number), height)
+}
+
+// Removes a card, and slides up the cards that rested on it. Returns the numbers of the cards whose
+// top moved, in ascending order.
+pub fn Layout.remove(edit self, number: Int) -> List<Size> fails Refusal {
+  @change(@rank_to_change(number), none)
+}
+
+// Returns whether a card was removed. It's false for a number that was never given out.
+pub fn Layout.is_removed(self, number: Int) -> Bool {
+  position = @positions.get(number) else return false
+
+  // A card that's shown is in the reading order just where its position says.
+  @reading_order.get(@rank_of(position)) != number
 }
 
 // Returns the y at which the shortest column ends, which is 0 while any column is empty. Load more
@@ -257,6 +267,7 @@ fn too_tall() -> never { panic("a layout is under 2^63 pixels tall") }
 // Returns where in the reading order a card is, or refuses a number that can't be changed.
 fn Layout.rank_to_change(self, number: Int) -> Int fails Refusal {
   position = @positions.get(number) else fail :no_such_card(number)
+  if @is_removed(number) { fail :removed(number) }
   @rank_of(position)
 }
 

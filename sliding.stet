@@ -4,6 +4,22 @@
 
 part of masonry
 
+// Gives the card at this rank a new height, or removes it if there's none. Returns the numbers of
+// the cards that moved.
+fn Layout.change(edit self, rank: Int, height: Length?) -> List<Size> {
+  var slacks = lift(edit @columns, @positions, @reading_order, rank)
+  if height is some(new_height) {
+    @positions[@reading_order[rank]].height = new_height
+  } else {
+    _ = @reading_order.remove(rank)
+    _ = slacks.remove(0)
+  }
+
+  moved = put_back(edit @columns, edit @positions, @reading_order, rank, slacks, @grid.gap)
+  restore_order(edit @reading_order, @positions, rank)
+  moved
+}
+
 // Takes the cards from rank `from` on out of the columns, and returns each one's slack, which is
 // how far it was below its resting place.
 fn lift(edit columns: List<Column>, positions: [Position], order: [Size], from: Int) -> List<Int> {

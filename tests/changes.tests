@@ -65,9 +65,76 @@ test "a card that's given the height that it has moves nothing" {
   expect layout.set_height(0, 300) == [] and layout.positions == sample().positions
 }
 
+test "a removed card leaves the reading order, and takes no room" {
+  var layout = sample()
+  expect layout.remove(2) == [4] and places(layout)[4] == (0, 310)
+  expect layout.reading_order == [0, 1, 3, 4]
+  expect layout.shortest_column_end() == 260 and layout.height() == 360
+  expect [0, 1, 2, 3, 4].filter(number => layout.is_removed(number)) == [2]
+
+  layout.append([small(40)])
+  expect places(layout)[5] == (1, 270) and layout.reading_order == [0, 1, 3, 5, 4]
+}
+
+test "the space that a removal leaves is a hole like any other" {
+  max_distance = each(12, 1)
+  var layout = sample(max_distance)
+  expect layout.remove(1) == [3] and places(layout)[3] == (1, 0)
+
+  layout.append([small(100)])
+  expect places(layout)[5] == if max_distance == 12 { (1, 160) } else { (1, 470) }
+}
+
+test "a removed card counts toward no distance" {
+  var kept = sample(max_distance: 1)
+  kept.append([small(30)])
+  expect places(kept)[5] == (1, 470)
+
+  var removed = sample(max_distance: 1)
+  expect removed.remove(4) == []
+  removed.append([small(30)])
+  expect places(removed)[5] == (1, 270)
+}
+
+test "a card may slide up past any number of others, whatever the distance" {
+  cards = [small(10), small(1000)] + List.filled(40, wide(20)) + [wide(5, span: 4), small(20)]
+  var layout = laid_out(4, cards, max_distance: 0)
+  expect layout.reading_order[43] == 43
+  expect layout.remove(42) == [43] and places(layout)[43] == (0, 10)
+  expect layout.reading_order[..5] == [0, 1, 2, 43, 3]
+}
+
+test "a number isn't used again, even once every card is removed" {
+  var layout = sample()
+  expect layout.remove(0) == [2, 4]
+  expect layout.remove(1) == [2, 3, 4]
+  expect layout.remove(2) == [4]
+  expect layout.remove(3) == []
+  expect layout.remove(4) == []
+  expect layout.reading_order.is_empty()
+  expect layout.height() == 0 and layout.shortest_column_end() == 0
+
+  // It's in the very place where card 0 was.
+  layout.append([small(70)])
+  expect layout.reading_order == [5] and places(layout)[5] == (0, 0)
+  expect layout.is_removed(0) and not layout.is_removed(5)
+}
+
 test "a number that was never given out is refused" {
   var layout = sample()
   number = each(5, -1, Int.min_value(), Int.max_value())
   expect layout.set_height(number, 10) fails :no_such_card(number)
+  expect layout.remove(number) fails :no_such_card(number)
+  expect not layout.is_removed(number)
   expect layout.positions == sample().positions and layout.reading_order == sample().reading_order
+}
+
+test "a removed card's number is refused, though another card has slid into its place" {
+  var layout = sample()
+  _ = layout.remove(1)
+  before = copy layout
+  expect layout.remove(1) fails :removed(1)
+  expect layout.set_height(1, 10) fails :removed(1)
+  expect layout.positions == before.positions and layout.reading_order == before.reading_order
+  expect layout.height() == 520 and layout.shortest_column_end() == 460
 }

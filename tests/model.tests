@@ -1,7 +1,7 @@
 // Compares the package with a slow model that tries every pixel row of every column. The model
 // remembers nothing but the cards that it has placed, and calls none of the package's code.
 
-import masonry { Card, Layout, Options }
+import masonry { Card, Layout, Length, Options }
 import random
 
 data Rules { columns: Int, gap: Int, max_distance: Int }
@@ -56,41 +56,117 @@ fn column_end(placed: [Spot], column: Int) -> Int {
   placed.filter(spot => spot.covers(column)).map(spot => spot.y + spot.height).max() else 0
 }
 
-// Checks all that the layout reports after each batch, and that one batch would give the same.
-fn expect_same_as_model(rules: Rules, batches: [List<Card>]) {
-  options = Options {
-    width: rules.columns * (10 + rules.gap) - rules.gap,
-    min_column_width: 10,
-    gap: rules.gap,
-    max_distance: rules.max_distance,
+// The cards that are shown, by number.
+type Spots = Map<Int, Spot>
+
+// Returns the y that's a gap below the lowest of some cards, or 0 if there are none.
+fn resting_place(rules: Rules, shown: Spots, above: [Int]) -> Int {
+  above.map(number => shown[number].y + shown[number].height + rules.gap).max() else 0
+}
+
+// Returns the cards after one is given a height, or removed if that's none. It moves every card
+// again and again, until each is as far below its resting place as it was.
+fn changed(rules: Rules, before: Spots, target: Int, height: Length?) -> Spots {
+  var after = copy before
+  if height is some(new_height) {
+    after[target].height = new_height
+  } else {
+    after.retain((number, _) => number != target)
   }
 
-  var layout = Layout.new(options), placed = List<Spot>()
-  for batch in batches {
-    layout.append(batch)
-    for card in batch { placed.push(next_spot(rules, placed, card)) }
-
-    expect placed == layout.positions.map(p => Spot {
-      column: p.column,
-      span: p.span,
-      y: p.y,
-      height: p.height,
-    })
-
-    for p in layout.positions {
-      expect p.x == p.column * (10 + rules.gap) and p.width == p.span * (10 + rules.gap) - rules.gap
+  loop {
+    last_pass = copy after
+    for number in last_pass.keys() {
+      spot = before[number]
+      above = before.keys().filter(n => before[n].shares_a_column(spot) and before[n].y < spot.y)
+      slack = spot.y - resting_place(rules, before, above)
+      after[number].y = resting_place(rules, after, above.filter(n => after.has(n))) + slack
     }
 
-    order = List.filled_by(placed.size, i => i).sorted_by(i => (placed[i].y, placed[i].column))
-    expect layout.reading_order.map(i => Int(i)) == order
+    if after == last_pass { return after }
+  }
+}
 
-    ends = List.filled_by(rules.columns, column => column_end(placed, column))
-    expect layout.shortest_column_end() == ends.min() and layout.height() == ends.max()
+fn Rules.options(self) -> Options {
+  Options {
+    width: @columns * (10 + @gap) - @gap,
+    min_column_width: 10,
+    gap: @gap,
+    max_distance: @max_distance,
+  }
+}
+
+// Checks all that the layout reports, once `count` numbers have been given out.
+fn expect_shows(layout: Layout, rules: Rules, shown: Spots, count: Int) {
+  expect layout.positions.size == count
+  for number, p in layout.positions {
+    expect layout.is_removed(number) == not shown.has(number)
+    if shown.get(number) is some(spot) {
+      expect spot == Spot { column: p.column, span: p.span, y: p.y, height: p.height }
+    }
+
+    expect p.x == p.column * (10 + rules.gap) and p.width == p.span * (10 + rules.gap) - rules.gap
   }
 
-  var at_once = Layout.new(options)
-  at_once.append(batches.flat_map(batch => copy batch))
-  expect at_once.positions == layout.positions and at_once.reading_order == layout.reading_order
+  order = shown.keys().sorted_by(number => (shown[number].y, shown[number].column))
+  expect layout.reading_order.map(number => Int(number)) == order
+
+  ends = List.filled_by(rules.columns, column => column_end(shown.values(), column))
+  expect layout.shortest_column_end() == ends.min() and layout.height() == ends.max()
+}
+
+// A change names a card's number, and its new height or none to remove it.
+type Call = append(List<Card>) | change(Int, Length?)
+
+fn make_change(edit layout: Layout, number: Int, height: Length?) -> List<Int> {
+  moved = if height is some(h) { layout.set_height(number, h) } else { layout.remove(number) }
+  moved.map(each => Int(each))
+}
+
+// Checks the layout after each call. A second one gets the cards between changes in one batch, and
+// has each new height undone and then given again, and it has to end up the same.
+fn expect_same_as_model(rules: Rules, calls: [Call]) {
+  var layout = Layout.new(rules.options()), shown = Spots(), count = 0
+  var other = Layout.new(rules.options()), waiting = List<Card>()
+  for call in calls {
+    match call {
+      :append(batch) => {
+        layout.append(batch)
+        waiting.extend(batch)
+        for card in batch {
+          shown[count] = next_spot(rules, shown.values(), card)
+          count += 1
+        }
+      }
+      :change(number, height) if shown.has(number) => {
+        after = changed(rules, shown, number, height)
+        moved = after.keys().filter(n => after[n].y != shown[n].y).sorted()
+        expect make_change(edit layout, number, height) == moved
+
+        other.append(replace(edit waiting, []))
+        if height is some(new_height) {
+          before = copy other
+          _ = other.set_height(number, new_height)
+          expect make_change(edit other, number, shown[number].height) == moved
+          expect other.positions == before.positions and other.reading_order == before.reading_order
+        }
+
+        _ = make_change(edit other, number, height)
+        shown = after
+      }
+      :change(number, height) if 0 <= number < count => {
+        expect make_change(edit layout, number, height) fails :removed(number)
+      }
+      :change(number, height) => {
+        expect make_change(edit layout, number, height) fails :no_such_card(number)
+      }
+    }
+
+    expect_shows(layout, rules, shown, count)
+  }
+
+  other.append(waiting)
+  expect other.positions == layout.positions and other.reading_order == layout.reading_order
 }
 
 // Small numbers make ties and exact fits common.
@@ -101,29 +177,72 @@ type Slack = Int where 0 <= it <= 3
 type Batch = List<(Few, Few)> where it.size <= 8
 type Batches = List<Batch> where it.size <= 6
 
+fn appending(batch: Batch) -> Call {
+  :append(batch.map(((height, span)) => Card { height, span }))
+}
+
 test "generated batches match the model" (
   columns: Few,
   gap: Slack,
   max_distance: Slack,
   batches: Batches,
 ) {
-  cards = batches.map(batch => batch.map(((height, span)) => Card { height, span }))
-  expect_same_as_model(Rules { columns, gap, max_distance }, cards)
+  expect_same_as_model(Rules { columns, gap, max_distance }, batches.map(batch => appending(batch)))
+}
+
+// A step is a batch, and then a change to a card that may not be there.
+type Number = Int where -1 <= it <= 15
+type Steps = List<(Batch, Number, Few?)> where it.size <= 6
+
+test "generated batches and changes match the model" (
+  columns: Few,
+  gap: Slack,
+  max_distance: Slack,
+  steps: Steps,
+) {
+  var calls = List<Call>()
+  for (batch, number, height) in steps {
+    calls.push(appending(batch))
+    calls.push(:change(number, height))
+  }
+
+  expect_same_as_model(Rules { columns, gap, max_distance }, calls)
+}
+
+fn random_height(edit rng: random.Rng) -> Length {
+  1 + rng.below(if rng.chance(0.3) { 20 } else { 4 })
+}
+
+fn random_batch(edit rng: random.Rng, size: Int) -> Call {
+  var batch = List<Card>()
+  for _ in 0..size {
+    height = random_height(edit rng)
+    batch.push(Card { height, span: if rng.chance(0.35) { 2 + rng.below(3) } else { 1 } })
+  }
+
+  :append(batch)
 }
 
 test "long feeds with many holes match the model" {
   columns = each(2, 3, 5, 8)
   max_distance = each(0, 1, 4, 12, 1000)
-  var rng = random.new(columns + max_distance), batches = List<List<Card>>()
-  for _ in 0..12 {
-    var batch = List<Card>()
-    for _ in 0..10 {
-      height = 1 + rng.below(if rng.chance(0.3) { 20 } else { 4 })
-      batch.push(Card { height, span: if rng.chance(0.35) { 2 + rng.below(3) } else { 1 } })
-    }
+  var rng = random.new(columns + max_distance), calls = List<Call>()
+  for _ in 0..12 { calls.push(random_batch(edit rng, 10)) }
 
-    batches.push(batch)
+  expect_same_as_model(Rules { columns, gap: each(0, 1), max_distance }, calls)
+}
+
+test "long feeds with many changes match the model" {
+  columns = each(1, 2, 3, 5, 8)
+  max_distance = each(0, 1, 4, 1000)
+  var rng = random.new(columns + max_distance), calls = List<Call>()
+  for batch in 1..=12 {
+    calls.push(random_batch(edit rng, 5))
+    for _ in 0..rng.below(5) {
+      number = rng.below(5 * batch)
+      calls.push(:change(number, if rng.chance(0.6) { random_height(edit rng) } else { none }))
+    }
   }
 
-  expect_same_as_model(Rules { columns, gap: each(0, 1), max_distance }, batches)
+  expect_same_as_model(Rules { columns, gap: each(0, 1), max_distance }, calls)
 }

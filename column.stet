@@ -26,11 +26,30 @@ pub spec fn Column.is_after_taking(self, before: Column, top: Int, bottom: Int) 
   }
 }
 
+// Whether this is `before` with all the rows from `top` down freed.
+pub spec fn Column.is_after_freeing(self, before: Column, top: Int) -> Bool {
+  every a: Int, b: Int {
+    if a < b {
+      @has_room(a, b) == (top <= a or before.has_room(a, min(b, top)))
+    }
+  }
+}
+
+// Whether the column ends with a run of taken rows that includes `top`.
+pub spec fn Column.is_full_from(self, top: Int) -> Bool {
+  0 <= top < @end and every row in top..@end { not @has_room(row, row + 1) }
+}
+
 pub fn Column.new() -> Column {
   claim result.end == 0
   claim every top: Int, bottom: Int { result.has_room(top, bottom) == (top >= 0) }
 
   Column { holes: [], end: 0 }
+}
+
+// A column ends just below its last row that's taken.
+pub proof fn ends_at_last_taken_row(column: Column) {
+  claim column.end == 0 or not column.has_room(column.end - 1, column.end)
 }
 
 // Returns the first y, at or below `from`, where there's room for this many rows.
@@ -87,6 +106,13 @@ pub fn occupy_all(edit columns: List<Column>, first: Size, span: Int, top: Int, 
 
 // Frees the rows of the lowest card, which starts at `top`. A hole just above it is a hole no more.
 pub fn Column.vacate(edit self, top: Int) {
+  proved require @is_full_from(top)
+  claim @is_after_freeing(old self, top)
+
+  prove every hole in @holes { hole.bottom <= top } by {
+    prove @has_room(hole.bottom - 1, hole.bottom)
+  }
+
   @end = top
   if @holes.last() is some(hole) and hole.bottom == top {
     @end = hole.top
@@ -96,6 +122,17 @@ pub fn Column.vacate(edit self, top: Int) {
 
 // Frees the rows of a card that's the lowest in `span` columns, starting at `first`.
 pub fn vacate_all(edit columns: List<Column>, first: Size, span: Int, top: Int) {
+  proved require 0 <= span <= columns.size - first
+  proved require every c in first..first + span { columns[c].is_full_from(top) }
+  claim columns.size == old columns.size
+  claim every c in 0..columns.size {
+    if first <= c < first + span {
+      columns[c].is_after_freeing((old columns)[c], top)
+    } else {
+      columns[c] == (old columns)[c]
+    }
+  }
+
   for column in first..first + span { columns[column].vacate(top) }
 }
 

@@ -6,9 +6,11 @@ pub module
 
 must only panic explicitly
 
-part sliding, proofs/definitions, proofs/lemmas, proofs/rules
+part sliding, proofs/definitions, proofs/lemmas, proofs/rules, proofs/stacking
 
-import ./column { Column, first_shared_fit, occupy_all, shortest, tallest_end, vacate_all }
+import ./column {
+  Column, ends_at_last_taken_row, first_shared_fit, occupy_all, shortest, tallest_end, vacate_all,
+}
 import ./grid { Grid }
 
 // How many cards may lie past the shortest column's end before it's stranded, if `max_distance`
@@ -65,71 +67,35 @@ pub type Layout {
   // new card may go in the middle, but doesn't change the order of the others.
   pub readonly reading_order: List<Size>,
 }
-  // No method moves a card that's shown, or changes the terms on which it was placed.
+  // No method changes the terms on which cards are placed, or a card's number, columns or width.
   claim every method {
-    (old @positions).is_prefix_of(@positions)
-      and @grid == old @grid
+    @grid == old @grid
       and @max_distance == old @max_distance
+      and @positions.size >= old @positions.size
+      and every number, p in old @positions { @positions[number].is_in_line_with(p) }
   }
+
+  // Only a change moves a card.
+  claim every method except [set_height, remove, change] {
+    (old @positions).is_prefix_of(@positions)
+  }
+
+  // The reading order goes from top to bottom and then from left to right, so it has no card twice.
+  claim are_numbers_in(@reading_order, @positions)
+  claim is_in_reading_order(@shown())
 
   // Cards never overlap, and never stick out of the container.
-  claim every j in 0..@positions.size {
-    every i in 0..j { @positions[i].is_apart_from(@positions[j], @grid.gap) }
+  claim every j in 0..@shown().size {
+    every i in 0..j { @shown()[i].is_apart_from(@shown()[j], @grid.gap) }
   }
   claim every p in @positions { p.y >= 0 and p.x >= 0 and p.x + p.width <= @grid.width }
-
-  // The reading order has every card once, from top to bottom and then from left to right.
-  claim @reading_order.size == @positions.size
-  claim every turn in @reading_order { turn < @positions.size }
-  claim every turn in 0..@positions.size { @reading_order.has(turn) }
-  claim is_permutation(@reading_order.map(turn => Int(turn)), range_list(0, @positions.size))
-  claim every j in 0..@reading_order.size {
-    every i in 0..j {
-      later = @positions[@reading_order[j]]
-      @positions[@reading_order[i]].precedes(later.y, later.column)
-    }
-  }
-
-  // A card that went in above an earlier one isn't read too far ahead of its turn.
-  claim every rank, turn in @reading_order {
-    every earlier in 0..turn {
-      if @positions[earlier].is_below(@positions[turn]) { turn - rank <= @max_distance }
-    }
-  }
-
-  // Each card took a place that the rules allowed at its turn, and they allowed none that's higher.
-  claim every turn, p in @positions { @scene().before(turn).is_highest_allowed(p) }
-
-  // Of equally high places, it took the leftmost, unless another covered a stranded column.
-  claim every turn, p in @positions { @scene().before(turn).wins_ties(p) }
 
   // Cards line up with the columns.
   claim every p in @positions { p.is_on(@grid) }
   claim @columns.size == @grid.column_count
 
-  // The columns know exactly which rows the cards have left free.
-  claim every c in 0..@columns.size {
-    every top: Int, bottom: Int {
-      if 0 <= top < bottom {
-        @columns[c].has_room(top, bottom)
-          == every p in @positions { p.leaves_free(c, top, bottom, @grid.gap) }
-      }
-    }
-  }
-
-  // Each column ends a gap below its lowest card.
-  claim every c, column in @columns {
-    every p in @positions {
-      if p.covers(c) { p.y + p.height + @grid.gap <= column.end }
-    }
-  }
-  claim every c, column in @columns {
-    column.end == 0
-      or any p in @positions { p.covers(c) and p.y + p.height + @grid.gap == column.end }
-  }
-
-  // A card adds no more than its own rows to the layout's height, so sums are far from overflowing.
-  claim every column in @columns { column.end <= @positions.size * most_rows }
+  // The columns know exactly which rows the cards have left free, and where those cards end.
+  claim records(@columns, @shown(), @grid.gap)
 
 pub fn Layout.new(options: Options) -> Layout {
   claim never panics
@@ -178,11 +144,44 @@ pub fn Layout.append(edit self, cards: [Card]) {
 
   claim every span: Span { @card_width(span) == (old self).card_width(span) }
 
+  // The new cards join the reading order, and no other card joins or leaves it.
+  claim @reading_order.size == old @reading_order.size + cards.size
+  claim every number in 0..@positions.size {
+    @shows(number) == ((old self).shows(number) or number >= old @positions.size)
+  }
+
+  // Each took a place that the rules allowed at its turn, and they allowed none that's higher. Of
+  // equally high places, it took the leftmost, unless another covered a stranded column.
+  claim every i in 0..cards.size {
+    (old self).after_each(cards[..i]) is some(before)
+      and before.scene().is_highest_allowed(@positions[old @positions.size + i])
+      and before.scene().wins_ties(@positions[old @positions.size + i])
+  }
+
+  // One that went in above an earlier card isn't read too far ahead of its turn.
+  claim @are_near_their_turns(old @positions.size)
+
+  // Each adds no more than its own rows to the layout's height.
+  claim @height() <= (old self).height() + cards.size * most_rows
+
   // It's the same as adding the cards one at a time, from which proved.stet shows the batch rule.
   claim identical(some(self), (old self).after_each(cards))
 
   for at, card in cards {
     invariant identical(some(self), (old self).after_each(cards[..at]))
+    invariant @reading_order.size == old @reading_order.size + at
+    invariant every number in 0..@positions.size {
+      @shows(number) == ((old self).shows(number) or number >= old @positions.size)
+    }
+
+    invariant every i in 0..at {
+      (old self).after_each(cards[..i]) is some(before)
+        and before.scene().is_highest_allowed(@positions[old @positions.size + i])
+        and before.scene().wins_ties(@positions[old @positions.size + i])
+    }
+
+    invariant @are_near_their_turns(old @positions.size)
+    invariant tallest_end(@columns) <= tallest_end(old @columns) + at * most_rows
 
     @add(card)
   }
@@ -202,6 +201,9 @@ pub fn Layout.remove(edit self, number: Int) -> List<Size> fails Refusal {
 
 // Returns whether a card was removed. It's false for a number that was never given out.
 pub fn Layout.is_removed(self, number: Int) -> Bool {
+  claim never panics
+  claim result == (0 <= number < @positions.size and not @shows(number))
+
   position = @positions.get(number) else return false
 
   // A card that's shown is in the reading order just where its position says.
@@ -216,11 +218,11 @@ pub fn Layout.shortest_column_end(self) -> Int {
   // Every column has a card that reaches this far, and one column has no card that goes further.
   claim result >= 0
   claim result == 0 or every c in 0..@column_count() {
-    any p in @positions { p.covers(c) and p.y + p.height >= result }
+    any p in @shown() { p.covers(c) and p.y + p.height >= result }
   }
 
   claim any c in 0..@column_count() {
-    every p in @positions {
+    every p in @shown() {
       if p.covers(c) { p.y + p.height <= result }
     }
   }
@@ -231,10 +233,10 @@ pub fn Layout.shortest_column_end(self) -> Int {
 // Returns the y at which the tallest column ends, which is the height to give the container.
 pub fn Layout.height(self) -> Int {
   claim never panics
-  claim every p in @positions { p.y + p.height <= result }
-  claim result == 0 or any p in @positions { p.y + p.height == result }
+  claim every p in @shown() { p.y + p.height <= result }
+  claim result == 0 or any p in @shown() { p.y + p.height == result }
 
-  prove every p in @positions {
+  prove every p in @shown() {
     p.covers(p.column) and p.y + p.height + @grid.gap <= @columns[p.column].end
   }
 
@@ -250,22 +252,42 @@ fn Layout.without_gap(self, end: Int) -> Int {
 fn Layout.add(edit self, card: Card) {
   claim @positions.size == old @positions.size + 1
   claim @positions[old @positions.size].is_sized_for(card, @grid)
+  claim (old self).scene().is_highest_allowed(@positions[old @positions.size])
+  claim (old self).scene().wins_ties(@positions[old @positions.size])
+  claim @reading_order.size == old @reading_order.size + 1
+  claim every number in 0..@positions.size {
+    @shows(number) == ((old self).shows(number) or number == old @positions.size)
+  }
+
+  claim every first: Size {
+    if (old self).are_near_their_turns(first) { @are_near_their_turns(first) }
+  }
+
+  claim tallest_end(@columns) <= tallest_end(old @columns) + most_rows
 
   position = @position_for(card)
   bottom = position.y.checked_add(card.height + @grid.gap) else too_tall()
   proof follows_the_rules(self, position)
-  proof earlier_turns_stand(@scene(), position)
 
+  spec before = self
   rank = @rank_of(position)
   occupy_all(edit @columns, position.column, position.span, position.y, bottom)
   @reading_order.insert(rank, @positions.size)
   @positions.push(position)
+  prove @shown() == before.shown()[..rank] + [position] + before.shown()[rank..]
+  proof records_one_more(before.columns, @columns, before.shown(), position, @grid.gap)
+  proof records_any_order(@columns, before.shown() + [position], @shown(), @grid.gap)
 }
 
 fn too_tall() -> never { panic("a layout is under 2^63 pixels tall") }
 
 // Returns where in the reading order a card is, or refuses a number that can't be changed.
 fn Layout.rank_to_change(self, number: Int) -> Int fails Refusal {
+  claim succeeds == @shows(number)
+  claim if succeeds {
+    0 <= result < @reading_order.size and @reading_order[result] == number
+  }
+
   position = @positions.get(number) else fail :no_such_card(number)
   if @is_removed(number) { fail :removed(number) }
   @rank_of(position)
@@ -274,6 +296,8 @@ fn Layout.rank_to_change(self, number: Int) -> Int fails Refusal {
 // Returns where in the reading order a card at this position belongs.
 fn Layout.rank_of(self, position: Position) -> Int {
   claim never panics
+  claim 0 <= result <= @reading_order.size
+  claim every rank, p in @shown() { p.precedes(position.y, position.column) == (rank < result) }
 
   @reading_order.partition_point(index => @positions[index].is_read_before(position))
 }
@@ -289,7 +313,7 @@ fn Layout.position_for(self, card: Card) -> Position {
     }
   }
 
-  claim result.y <= @positions.size * most_rows
+  claim result.y <= tallest_end(@columns)
   claim if result.y + card.height + @grid.gap <= Int.max_value() { @scene().wins_ties(result) }
 
   span = min(card.span, @grid.column_count)
@@ -308,7 +332,7 @@ fn Layout.position_for(self, card: Card) -> Position {
 
     // The best place so far is one where the card may go.
     invariant 0 <= column <= @grid.column_count - span and @accepts(column, span, y, rows)
-    invariant column < other and y <= @positions.size * most_rows
+    invariant column < other and y <= tallest_end(@columns)
 
     other_y = @highest_y(other, span, rows)
     wins_tie = stranded is some(at) and column + span <= at and other <= at < other + span
@@ -341,7 +365,7 @@ fn Layout.highest_y(self, column: Int, span: Int, rows: Int) -> Int {
   require 0 <= column and 1 <= span <= @columns.size - column and rows > 0
   claim @accepts(column, span, result, rows)
   claim every y in 0..result { not @accepts(column, span, y, rows) }
-  claim result <= @positions.size * most_rows
+  claim result <= tallest_end(@columns)
 
   covered = @columns[column..column + span]
   first_shared_fit(covered, min(@reach(column, @max_distance), tallest_end(covered)), rows)

@@ -20,10 +20,10 @@ pub fn batches_make_no_difference(start: Layout, batches: [List<Card>]) -> Proof
   proof_only(identical(in_batches, at_once))
 }
 
-// The other claims are about calls that return, so this says that they do. Whatever the layout and
-// the cards are, none is refused in a feed of up to 2^37.
+// The other claims are about calls that return, so this says that they do. Whatever the cards are,
+// none is refused in a layout that's far enough from 2^63 pixels tall. An empty one takes 2^37.
 pub fn every_card_is_accepted(edit layout: Layout, batch: [Card]) {
-  require layout.positions.size + batch.size <= 1 << 37
+  proved require layout.height() + batch.size * (1 << 25) <= 1 << 62
   claim never panics
 
   layout.append(batch)

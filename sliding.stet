@@ -7,7 +7,12 @@ part of masonry
 // Gives the card at this rank a new height, or removes it if there's none. Returns the numbers of
 // the cards that moved.
 fn Layout.change(edit self, rank: Int, height: Length?) -> List<Size> {
-  var slacks = lift(edit @columns, @positions, @reading_order, rank)
+  proved require 0 <= rank < @reading_order.size
+
+  spec before = self
+  spec gap = @grid.gap
+  proof shown_cards_are_stacked(self)
+  var slacks = lift(edit @columns, @positions, @reading_order, rank, proof_only(gap))
   if height is some(new_height) {
     @positions[@reading_order[rank]].height = new_height
   } else {
@@ -15,18 +20,47 @@ fn Layout.change(edit self, rank: Int, height: Length?) -> List<Size> {
     _ = slacks.remove(0)
   }
 
+  prove cards_at(@positions, @reading_order)[..rank] == before.shown()[..rank]
   moved = put_back(edit @columns, edit @positions, @reading_order, rank, slacks, @grid.gap)
+  spec stack = @reading_order
+  prove every p in @positions { p.is_on(@grid) }
   restore_order(edit @reading_order, @positions, rank)
+  proof sorts_a_stack(@positions, stack, @reading_order, @grid)
+  proof records_any_order(@columns, cards_at(@positions, stack), @shown(), gap)
   moved
 }
 
 // Takes the cards from rank `from` on out of the columns, and returns each one's slack, which is
 // how far it was below its resting place.
-fn lift(edit columns: List<Column>, positions: [Position], order: [Size], from: Int) -> List<Int> {
+fn lift(
+  edit columns: List<Column>,
+  positions: [Position],
+  order: [Size],
+  from: Int,
+  gap: ProofOnly<Gap>,
+) -> List<Int> {
+  spec cards = cards_at(positions, order)
+
+  proved require 0 <= from <= order.size and are_numbers_in(order, positions)
+  proved require every p in positions { p.y >= 0 and p.column + p.span <= columns.size }
+  proved require is_stacked(cards, gap) and records(columns, cards, gap)
+  claim columns.size == old columns.size and records(columns, cards[..from], gap)
+  claim result.size == order.size - from
+  claim every rank in from..order.size { 0 <= result[rank - from] == slack_at(cards, rank, gap) }
+
   var slacks = List.filled(order.size - from, 0)
   for rank in reverse from..order.size {
+    invariant columns.size == old columns.size and records(columns, cards[..rank], gap)
+    invariant slacks.size == order.size - from
+    invariant every r in rank..order.size { 0 <= slacks[r - from] == slack_at(cards, r, gap) }
+
     p = positions[order[rank]]
+    spec with_it = columns
+    prove cards[..rank + 1] == cards[..rank] + [p]
+    proof lowest_card_fills_the_ends(columns, cards[..rank], p, gap)
     vacate_all(edit columns, p.column, p.span, p.y)
+    proof records_one_less(with_it, columns, cards[..rank], p, gap)
+    proof tallest_end_is_end_under(columns, cards[..rank], p.column, p.span, gap)
     slacks[rank - from] = p.y - tallest_end(columns[p.column..p.column + p.span])
   }
 
@@ -43,18 +77,43 @@ fn put_back(
   slacks: [Int],
   gap: Gap,
 ) -> List<Size> {
+  proved require 0 <= from <= order.size
+    and are_numbers_in(order, positions)
+    and has_no_repeats(order)
+  proved require every p in positions { p.y >= 0 and p.column + p.span <= columns.size }
+  proved require slacks.size == order.size - from and every slack in slacks { slack >= 0 }
+  proved require is_stacked(cards_at(positions, order)[..from], gap)
+  proved require records(columns, cards_at(positions, order)[..from], gap)
+  claim columns.size == old columns.size and positions.size == old positions.size
+  claim every number, p in positions { p.y >= 0 and p.is_like((old positions)[number]) }
+  claim every r in 0..from { positions[order[r]] == (old positions)[order[r]] }
+  claim is_stacked(cards_at(positions, order), gap)
+  claim records(columns, cards_at(positions, order), gap)
+
   var moved = List<Size>()
+  spec var placed = cards_at(positions, order)[..from]
   for rank in from..order.size {
+    invariant columns.size == old columns.size and positions.size == old positions.size
+    invariant every n, q in positions { q.y >= 0 and q.is_like((old positions)[n]) }
+    invariant every r in 0..from { positions[order[r]] == (old positions)[order[r]] }
+    invariant placed.size == rank and every r in 0..rank { placed[r] == positions[order[r]] }
+    invariant is_stacked(placed, gap) and records(columns, placed, gap)
+
     number = order[rank]
     p = positions[number]
     resting_place = tallest_end(columns[p.column..p.column + p.span])
     y = resting_place.checked_add(slacks[rank - from]) else too_tall()
     bottom = y.checked_add(p.height + gap) else too_tall()
+    spec without_it = columns
+    proof tallest_end_is_end_under(columns, placed, p.column, p.span, gap)
     occupy_all(edit columns, p.column, p.span, y, bottom)
     if y != p.y { moved.push(number) }
     positions[number].y = y
+    proof records_one_more(without_it, columns, placed, positions[number], gap)
+    spec placed = placed + [positions[number]]
   }
 
+  prove placed == cards_at(positions, order)
   moved.sort()
   moved
 }
@@ -62,9 +121,24 @@ fn put_back(
 // Sorts the reading order again, after the cards from rank `from` on have slid. One that slid up
 // may now be read before cards that didn't.
 fn restore_order(edit order: List<Size>, positions: [Position], from: Int) {
+  proved require 0 <= from <= order.size and are_numbers_in(order, positions)
+  proved require is_in_reading_order(cards_at(positions, order)[..from])
+  claim is_permutation(order, old order) and are_numbers_in(order, positions)
+  claim every j in 0..order.size {
+    every i in 0..j {
+      not positions[order[j]].precedes(positions[order[i]].y, positions[order[i]].column)
+    }
+  }
+
   var start = from
-  for number in order[from..] {
-    while start > 0 and positions[number].is_read_before(positions[order[start - 1]]) { start -= 1 }
+  for rank in from..order.size {
+    invariant 0 <= start <= from
+    invariant every j in from..rank {
+      every i in 0..start { not positions[order[j]].is_read_before(positions[order[i]]) }
+    }
+
+    p = positions[order[rank]]
+    while start > 0 and p.is_read_before(positions[order[start - 1]]) { start -= 1 }
   }
 
   order[start..].sort_with((a, b) => positions[a].is_read_before(positions[b]))

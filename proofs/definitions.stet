@@ -23,6 +23,70 @@ pub spec fn Layout.after_each(self, cards: [Card]) -> Layout? {
   (try @after_each(cards[..cards.size - 1])).with_card(last)
 }
 
+spec fn are_numbers_in(numbers: [Size], positions: [Position]) -> Bool {
+  every number in numbers { number < positions.size }
+}
+
+spec fn cards_at(positions: [Position], numbers: [Size]) -> [Position] {
+  require are_numbers_in(numbers, positions)
+
+  numbers.map(number => positions[number])
+}
+
+// The cards that aren't removed, in reading order.
+spec fn Layout.shown(self) -> [Position] { cards_at(@positions, @reading_order) }
+
+spec fn Layout.shows(self, number: Int) -> Bool {
+  any shown in @reading_order { shown == number }
+}
+
+spec fn is_in_reading_order(cards: [Position]) -> Bool {
+  every j in 0..cards.size {
+    every i in 0..j { cards[i].precedes(cards[j].y, cards[j].column) }
+  }
+}
+
+// Whether each card from number `first` on that's above an earlier one is within `max_distance` of
+// its turn. If none of those is removed, its turn is as many places from the end as its number is.
+spec fn Layout.are_near_their_turns(self, first: Int) -> Bool {
+  every rank, number in @reading_order {
+    turn = @reading_order.size - (@positions.size - number)
+    every earlier in @reading_order {
+      if first <= number and earlier < number and @positions[earlier].is_below(@positions[number]) {
+        turn - rank <= @max_distance
+      }
+    }
+  }
+}
+
+// Whether the columns have recorded these cards, and no others.
+spec fn records(columns: [Column], cards: [Position], gap: Int) -> Bool {
+  every c, column in columns {
+    has_room_left_by(column, c, cards, gap) and ends_below(column, c, cards, gap)
+  }
+}
+
+// Whether column number `c` has room in just the rows that the cards leave free.
+spec fn has_room_left_by(column: Column, c: Int, cards: [Position], gap: Int) -> Bool {
+  every top: Int, bottom: Int {
+    if 0 <= top < bottom {
+      column.has_room(top, bottom) == every p in cards { p.leaves_free(c, top, bottom, gap) }
+    }
+  }
+}
+
+// Whether column number `c` ends a gap below its lowest card.
+spec fn ends_below(column: Column, c: Int, cards: [Position], gap: Int) -> Bool {
+  (every p in cards {
+    if p.covers(c) { p.y + p.height + gap <= column.end }
+  }) and (column.end == 0 or any p in cards { p.covers(c) and p.y + p.height + gap == column.end })
+}
+
+// Whether two cards have the same left and right edges.
+spec fn Position.is_in_line_with(self, other: Position) -> Bool {
+  @x == other.x and @width == other.width and @column == other.column and @span == other.span
+}
+
 spec fn Position.covers(self, column: Int) -> Bool { @column <= column < @column + @span }
 
 // Whether a card is above a point, or level with it and to its left.

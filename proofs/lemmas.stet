@@ -13,8 +13,8 @@ proof fn follows_the_rules(layout: Layout, new: Position) {
     if y < new.y { not layout.accepts(column, new.span, y, rows) }
   }
 
-  claim every p in layout.positions { p.is_apart_from(new, layout.grid.gap) }
-  claim every p in layout.positions {
+  claim every p in layout.shown() { p.is_apart_from(new, layout.grid.gap) }
+  claim every p in layout.shown() {
     if p.is_below(new) { layout.is_near_turn(new.column, new.y, layout.max_distance) }
   }
 
@@ -41,7 +41,7 @@ proof fn accepts_what_is_allowed(layout: Layout, column: Int, span: Int, y: Int,
   gap = layout.grid.gap
   bottom = y + height + gap
   if layout.accepts(column, span, y, height + gap) {
-    prove every p in layout.positions {
+    prove every p in layout.shown() {
       if p.meets(column, span) {
         (p.y + p.height + gap <= y or bottom <= p.y)
           and (p.y <= y or not layout.is_past_ends(column, span, y))
@@ -56,14 +56,10 @@ proof fn accepts_what_is_allowed(layout: Layout, column: Int, span: Int, y: Int,
 proof fn near_turn_counts_cards(layout: Layout, column: Int, y: Int, distance: Size) {
   claim layout.is_near_turn(column, y, distance) == layout.scene().is_near_turn(column, y, distance)
 
-  n = layout.positions.size
-  order = layout.reading_order.map(turn => Int(turn))
-  as_read = order.map(turn => layout.positions[turn])
-  permutation_map(order, range_list(0, n), turn => layout.positions[turn])
-  prove range_list(0, n).map(turn => layout.positions[turn]) == layout.positions
+  as_read = layout.shown()
 
   // The cards that it would pass are all at the end of the reading order.
-  kept = n - distance
+  kept = as_read.size - distance
   if kept > 0 {
     if layout.is_near_turn(column, y, distance) {
       prove as_read[..kept].count(p => not p.precedes(y, column)) == 0
@@ -71,16 +67,11 @@ proof fn near_turn_counts_cards(layout: Layout, column: Int, y: Int, distance: S
     } else {
       prove every p in as_read[kept - 1..] { not p.precedes(y, column) }
       prove as_read[kept - 1..].count(p => not p.precedes(y, column)) == distance + 1
+      count_join(as_read[..kept - 1], as_read[kept - 1..], p => not p.precedes(y, column))
+      prove as_read[..kept - 1] + as_read[kept - 1..] == as_read
+      prove as_read.count(p => not p.precedes(y, column)) > distance
     }
   }
-}
-
-// A new card changes nothing about the turns before its own.
-proof fn earlier_turns_stand(scene: Scene, new: Position) {
-  spec next = Scene { ..scene, cards: scene.cards + [new] }
-
-  claim identical(next.before(scene.cards.size), scene)
-  claim every turn in 0..scene.cards.size { identical(next.before(turn), scene.before(turn)) }
 }
 
 // The place that the search prefers is the one that the rules prefer.

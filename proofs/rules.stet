@@ -1,5 +1,5 @@
-// The rules for where a card goes. They go only by the cards that are shown, and know nothing of
-// the columns and the reading order that the code keeps. Nothing here runs.
+// The rules for where a card goes. They go only by the cards that are shown, in any order, and know
+// nothing of the columns that the code keeps. Nothing here runs.
 
 part of masonry
 
@@ -7,13 +7,7 @@ part of masonry
 spec data Scene { cards: [Position], grid: Grid, max_distance: Int }
 
 spec fn Layout.scene(self) -> Scene {
-  Scene { cards: @positions, grid: @grid, max_distance: @max_distance }
-}
-
-spec fn Scene.before(self, turn: Int) -> Scene {
-  require 0 <= turn <= @cards.size
-
-  Scene { ..self, cards: @cards[..turn] }
+  Scene { cards: @shown(), grid: @grid, max_distance: @max_distance }
 }
 
 // Whether a new card at this place would be read ahead of at most `distance` of the cards.
@@ -55,7 +49,7 @@ spec fn Scene.end_of(self, column: Int) -> Int {
   claim result == 0 or any p in @cards { p.covers(column) and p.y + p.height + @grid.gap == result }
 
   last = @cards.last() else return 0
-  end = @before(@cards.size - 1).end_of(column)
+  end = Scene { ..self, cards: @cards[..@cards.size - 1] }.end_of(column)
   if last.covers(column) { max(end, last.y + last.height + @grid.gap) } else { end }
 }
 

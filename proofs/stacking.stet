@@ -1,0 +1,211 @@
+// Terms and lemmas for lifting cards out of their columns and putting them back. Nothing here runs.
+
+part of masonry
+
+// Whether each card is below all those before it that share a column with it.
+spec fn is_stacked(cards: [Position], gap: Int) -> Bool {
+  every j in 0..cards.size {
+    every i in 0..j { cards[j].is_clear_below(cards[i], gap) }
+  }
+}
+
+// Whether a card is at least a gap below another, or shares no column with it.
+spec fn Position.is_clear_below(self, other: Position, gap: Int) -> Bool {
+  not other.meets(@column, @span) or other.y + other.height + gap <= @y
+}
+
+// Whether two cards differ in nothing but their y.
+spec fn Position.is_like(self, other: Position) -> Bool {
+  @is_in_line_with(other) and @height == other.height
+}
+
+spec fn has_no_repeats(numbers: [Size]) -> Bool {
+  every j in 0..numbers.size {
+    every i in 0..j { numbers[i] != numbers[j] }
+  }
+}
+
+// The y that's a gap below all the cards in some columns, or 0 if there are none.
+spec fn end_under(cards: [Position], column: Int, span: Int, gap: Int) -> Int {
+  claim result >= 0
+  claim every p in cards {
+    if p.meets(column, span) { p.y + p.height + gap <= result }
+  }
+
+  claim result == 0 or any p in cards { p.meets(column, span) and p.y + p.height + gap == result }
+
+  last = cards.last() else return 0
+  end = end_under(cards[..cards.size - 1], column, span, gap)
+  if last.meets(column, span) { max(end, last.y + last.height + gap) } else { end }
+}
+
+// How far a card is below those before it in a stack.
+spec fn slack_at(cards: [Position], rank: Int, gap: Int) -> Int {
+  require 0 <= rank < cards.size
+
+  cards[rank].y - end_under(cards[..rank], cards[rank].column, cards[rank].span, gap)
+}
+
+// Being a gap apart in pixels is the same as being clear in columns.
+proof fn apart_is_clear(a: Position, b: Position, grid: Grid) {
+  require a.is_on(grid), b.is_on(grid)
+  claim a.is_apart_from(b, grid.gap)
+    == (a.is_clear_below(b, grid.gap) or b.is_clear_below(a, grid.gap))
+}
+
+proof fn shown_cards_are_stacked(layout: Layout) {
+  claim is_stacked(layout.shown(), layout.grid.gap) and has_no_repeats(layout.reading_order)
+
+  cards = layout.shown()
+  prove every j in 0..cards.size {
+    every i in 0..j { cards[j].is_clear_below(cards[i], layout.grid.gap) }
+  } by {
+    apart_is_clear(cards[i], cards[j], layout.grid)
+  }
+}
+
+// Sorting a stack gives a reading order, in which cards are a gap apart.
+proof fn sorts_a_stack(positions: [Position], stack: [Size], order: [Size], grid: Grid) {
+  require are_numbers_in(stack, positions), are_numbers_in(order, positions)
+  require is_permutation(order, stack), every p in positions { p.is_on(grid) }
+  require is_stacked(cards_at(positions, stack), grid.gap)
+  require every j in 0..order.size {
+    every i in 0..j {
+      not positions[order[j]].precedes(positions[order[i]].y, positions[order[i]].column)
+    }
+  }
+
+  spec cards = cards_at(positions, order)
+  claim is_in_reading_order(cards)
+  claim every j in 0..cards.size {
+    every i in 0..j { cards[i].is_apart_from(cards[j], grid.gap) }
+  }
+
+  claim has_same_cards(cards_at(positions, stack), cards)
+
+  stacked = cards_at(positions, stack)
+  permutation_map(order, stack, number => positions[number])
+  permutation_has_same_items(cards, stacked)
+  permutation_all_pairs(
+    cards,
+    stacked,
+    (a, b) => a.is_clear_below(b, grid.gap) or b.is_clear_below(a, grid.gap),
+  )
+  prove is_stacked(cards, grid.gap)
+  prove every j in 0..cards.size {
+    every i in 0..j { cards[i].is_apart_from(cards[j], grid.gap) }
+  } by {
+    apart_is_clear(cards[i], cards[j], grid)
+  }
+}
+
+spec fn has_same_cards(a: [Position], b: [Position]) -> Bool {
+  (every p in a { b.has(p) }) and every p in b { a.has(p) }
+}
+
+proof fn records_any_order(columns: [Column], a: [Position], b: [Position], gap: Int) {
+  require records(columns, a, gap), has_same_cards(a, b)
+  claim records(columns, b, gap)
+}
+
+proof fn records_one_more(
+  before: [Column],
+  after: [Column],
+  cards: [Position],
+  new: Position,
+  gap: Gap,
+) {
+  require records(before, cards, gap), after.size == before.size, new.y >= 0
+  require every c in 0..after.size {
+    if new.covers(c) {
+      after[c].is_after_taking(before[c], new.y, new.y + new.height + gap)
+    } else {
+      after[c] == before[c]
+    }
+  }
+
+  claim records(after, cards + [new], gap)
+}
+
+proof fn lowest_card_fills_the_ends(
+  columns: [Column],
+  cards: [Position],
+  lowest: Position,
+  gap: Gap,
+) {
+  require records(columns, cards + [lowest], gap), lowest.y >= 0
+  require every p in cards { lowest.is_clear_below(p, gap) }
+  claim every c, column in columns {
+    if lowest.covers(c) { column.is_full_from(lowest.y) }
+  }
+
+  prove (cards + [lowest])[cards.size] == lowest
+}
+
+proof fn records_one_less(
+  before: [Column],
+  after: [Column],
+  cards: [Position],
+  lowest: Position,
+  gap: Gap,
+) {
+  require records(before, cards + [lowest], gap), after.size == before.size, lowest.y >= 0
+  require every p in cards { p.y >= 0 and lowest.is_clear_below(p, gap) }
+  require every c in 0..after.size {
+    if lowest.covers(c) {
+      after[c].is_after_freeing(before[c], lowest.y)
+    } else {
+      after[c] == before[c]
+    }
+  }
+
+  claim records(after, cards, gap)
+
+  prove every i, p in cards { (cards + [lowest])[i] == p }
+  prove (cards + [lowest])[cards.size] == lowest
+  prove every c, column in after { has_room_left_by(column, c, cards, gap) }
+  prove every c, column in after { ends_below(column, c, cards, gap) } by {
+    if lowest.covers(c) { room_gives_the_end(column, c, cards, gap) }
+  }
+}
+
+proof fn room_gives_the_end(column: Column, c: Int, cards: [Position], gap: Gap) {
+  require has_room_left_by(column, c, cards, gap)
+  require every p in cards {
+    p.y >= 0 and (not p.covers(c) or p.y + p.height + gap <= Int.max_value())
+  }
+
+  claim ends_below(column, c, cards, gap)
+
+  ends_at_last_taken_row(column)
+  prove every p in cards {
+    if p.covers(c) { p.y + p.height + gap <= column.end }
+  } by {
+    bottom = p.y + p.height + gap
+    prove not column.has_room(bottom - 1, bottom)
+  }
+}
+
+proof fn tallest_end_is_end_under(
+  columns: [Column],
+  cards: [Position],
+  first: Int,
+  span: Int,
+  gap: Int,
+) {
+  require records(columns, cards, gap), 0 <= first, 1 <= span <= columns.size - first
+  require columns.size <= 1 << 48
+  claim tallest_end(columns[first..first + span]) == end_under(cards, first, span, gap)
+
+  end = tallest_end(columns[first..first + span])
+  prove every c in first..first + span { columns[c].end <= end } by {
+    prove columns[first..first + span][c - first] == columns[c]
+  }
+
+  prove every p in cards {
+    if p.meets(first, span) { p.y + p.height + gap <= end }
+  } by {
+    prove p.covers(max(p.column, first))
+      and p.y + p.height + gap <= columns[max(p.column, first)].end
+  }
+}

@@ -190,12 +190,25 @@ pub fn Layout.append(edit self, cards: [Card]) {
 // Gives a card a new height, and slides the cards below it to suit. Returns the numbers of the
 // cards whose top moved, in ascending order. This card keeps its top, so it isn't among them.
 pub fn Layout.set_height(edit self, number: Int, height: Length) -> List<Size> fails Refusal {
+  claim terminates
+  claim succeeds == (old self).shows(number)
+  claim if fails { identical(self, old self) }
+  claim if succeeds { @is_changed_from(old self, number, height) }
+  claim if succeeds { @positions[number].y == (old @positions)[number].y }
+  claim if succeeds { lists_what_moved(result, old @positions, @positions) }
+
   @change(@rank_to_change(number), height)
 }
 
 // Removes a card, and slides up the cards that rested on it. Returns the numbers of the cards whose
 // top moved, in ascending order.
 pub fn Layout.remove(edit self, number: Int) -> List<Size> fails Refusal {
+  claim terminates
+  claim succeeds == (old self).shows(number)
+  claim if fails { identical(self, old self) }
+  claim if succeeds { @is_changed_from(old self, number, none) }
+  claim if succeeds { lists_what_moved(result, old @positions, @positions) }
+
   @change(@rank_to_change(number), none)
 }
 

@@ -7,7 +7,12 @@ part of masonry
 // Gives the card at this rank a new height, or removes it if there's none. Returns the numbers of
 // the cards that moved.
 fn Layout.change(edit self, rank: Int, height: Length?) -> List<Size> {
+  spec target = (old @reading_order)[rank]
+
   proved require 0 <= rank < @reading_order.size
+  claim @is_changed_from(old self, target, height)
+  claim @positions[target].y == (old @positions)[target].y
+  claim lists_what_moved(result, old @positions, @positions)
 
   spec before = self
   spec gap = @grid.gap
@@ -27,6 +32,7 @@ fn Layout.change(edit self, rank: Int, height: Length?) -> List<Size> {
   restore_order(edit @reading_order, @positions, rank)
   proof sorts_a_stack(@positions, stack, @reading_order, @grid)
   proof records_any_order(@columns, cards_at(@positions, stack), @shown(), gap)
+  proof slides_by_the_rules(before, self, stack, rank, height)
   moved
 }
 
@@ -87,6 +93,17 @@ fn put_back(
   claim columns.size == old columns.size and positions.size == old positions.size
   claim every number, p in positions { p.y >= 0 and p.is_like((old positions)[number]) }
   claim every r in 0..from { positions[order[r]] == (old positions)[order[r]] }
+  claim every number: Size {
+    if number < positions.size and not order.has(number) {
+      positions[number] == (old positions)[number]
+    }
+  }
+
+  claim every r in from..order.size {
+    slack_at(cards_at(positions, order), r, gap) == slacks[r - from]
+  }
+
+  claim lists_what_moved(result, old positions, positions)
   claim is_stacked(cards_at(positions, order), gap)
   claim records(columns, cards_at(positions, order), gap)
 
@@ -97,12 +114,23 @@ fn put_back(
     invariant every n, q in positions { q.y >= 0 and q.is_like((old positions)[n]) }
     invariant every r in 0..from { positions[order[r]] == (old positions)[order[r]] }
     invariant placed.size == rank and every r in 0..rank { placed[r] == positions[order[r]] }
+    invariant every n: Size {
+      if n < positions.size and not order[from..rank].has(n) { positions[n] == (old positions)[n] }
+    }
+
+    invariant every r in from..rank { slack_at(placed, r, gap) == slacks[r - from] }
+    invariant has_no_repeats(moved) and are_numbers_in(moved, positions)
+    invariant every n: Size {
+      if n < positions.size { moved.has(n) == (positions[n].y != (old positions)[n].y) }
+    }
+
     invariant is_stacked(placed, gap) and records(columns, placed, gap)
 
     number = order[rank]
     p = positions[number]
-    resting_place = tallest_end(columns[p.column..p.column + p.span])
-    y = resting_place.checked_add(slacks[rank - from]) else too_tall()
+    prove p == (old positions)[number]
+    end = tallest_end(columns[p.column..p.column + p.span])
+    y = end.checked_add(slacks[rank - from]) else too_tall()
     bottom = y.checked_add(p.height + gap) else too_tall()
     spec without_it = columns
     proof tallest_end_is_end_under(columns, placed, p.column, p.span, gap)
@@ -110,6 +138,7 @@ fn put_back(
     if y != p.y { moved.push(number) }
     positions[number].y = y
     proof records_one_more(without_it, columns, placed, positions[number], gap)
+    proof earlier_slacks_stand(placed, positions[number], gap)
     spec placed = placed + [positions[number]]
   }
 

@@ -1,5 +1,5 @@
-// The rules for where a card goes. They go only by the cards that are shown, in any order, and know
-// nothing of the columns that the code keeps. Nothing here runs.
+// The rules for where a card goes and how it slides. They go only by the cards that are shown, in
+// any order, and know nothing of the columns that the code keeps. Nothing here runs.
 
 part of masonry
 
@@ -77,4 +77,56 @@ spec fn Scene.wins_ties(self, p: Position) -> Bool {
       if covers == @covers_stranded(other, p.span) { p.column <= other } else { covers }
     }
   }
+}
+
+// The y that's a gap below the lowest bottom of the cards above this one in its columns, or 0 if
+// there are none.
+spec fn resting_place(cards: [Position], card: Position, gap: Int) -> Int {
+  claim result >= 0
+  claim every p in cards {
+    if card.is_below(p) { p.y + p.height + gap <= result }
+  }
+
+  claim result == 0 or any p in cards { card.is_below(p) and p.y + p.height + gap == result }
+
+  last = cards.last() else return 0
+  rest = resting_place(cards[..cards.size - 1], card, gap)
+  if card.is_below(last) { max(rest, last.y + last.height + gap) } else { rest }
+}
+
+// How far a card is below its resting place.
+spec fn Layout.slack_of(self, number: Int) -> Int {
+  require 0 <= number < @positions.size
+
+  @positions[number].y - resting_place(@shown(), @positions[number], @grid.gap)
+}
+
+// Whether this is `before` after one card was given a height, or was removed if that's none.
+spec fn Layout.is_changed_from(self, before: Layout, target: Int, height: Length?) -> Bool {
+  @positions.size == before.positions.size
+    and every number, was in before.positions {
+      now = @positions[number]
+      now.is_in_line_with(was)
+        and now.height == (if number == target { height else was.height } else { was.height })
+        and @shows(number) == (before.shows(number) and (number != target or height is not none))
+        and (@shows(number) or now == was)
+    }
+    and every number in @reading_order {
+      @slack_of(number) == before.slack_of(number) and every other in @reading_order {
+        @positions[number].is_below(@positions[other])
+          == before.positions[number].is_below(before.positions[other])
+      }
+    }
+}
+
+// Whether a list has just the numbers of the cards whose top moved, in ascending order.
+spec fn lists_what_moved(moved: [Size], before: [Position], after: [Position]) -> Bool {
+  after.size == before.size
+    and are_numbers_in(moved, before)
+    and (every number: Size {
+      if number < before.size { moved.has(number) == (after[number].y != before[number].y) }
+    })
+    and every j in 0..moved.size {
+      every i in 0..j { moved[i] < moved[j] }
+    }
 }

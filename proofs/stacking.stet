@@ -209,3 +209,110 @@ proof fn tallest_end_is_end_under(
       and p.y + p.height + gap <= columns[max(p.column, first)].end
   }
 }
+
+// A card on the end of a stack changes no other card's slack.
+proof fn earlier_slacks_stand(cards: [Position], new: Position, gap: Int) {
+  spec next = cards + [new]
+
+  claim slack_at(next, cards.size, gap) == new.y - end_under(cards, new.column, new.span, gap)
+  claim every rank in 0..cards.size { slack_at(next, rank, gap) == slack_at(cards, rank, gap) }
+
+  prove next[..cards.size] == cards
+  prove every rank in 0..cards.size { next[..rank] == cards[..rank] }
+}
+
+// In a stack, the cards above one are those before it that share a column with it.
+proof fn slack_in_a_stack(stack: [Position], cards: [Position], rank: Int, gap: Gap) {
+  require is_stacked(stack, gap), has_same_cards(stack, cards), 0 <= rank < stack.size
+  claim slack_at(stack, rank, gap) == stack[rank].y - resting_place(cards, stack[rank], gap)
+
+  card = stack[rank]
+  end = end_under(stack[..rank], card.column, card.span, gap)
+  prove every i, p in stack {
+    card.is_below(p) == (i < rank and p.meets(card.column, card.span))
+  }
+
+  prove every i, p in stack {
+    if card.is_below(p) { p.y + p.height + gap <= end }
+  } by {
+    prove stack[..rank][i] == p
+  }
+
+  prove resting_place(cards, card, gap) <= end
+  prove every p in stack[..rank] { cards.has(p) }
+  prove end <= resting_place(cards, card, gap)
+}
+
+// Putting the cards back in their old order, each with its old slack, is what the rules ask for.
+proof fn slides_by_the_rules(
+  before: Layout,
+  after: Layout,
+  stack: [Size],
+  rank: Int,
+  height: Length?,
+) {
+  spec gap = before.grid.gap
+  spec target = before.reading_order[rank]
+  spec skipped = if height is none { 1 } else { 0 }
+  spec stacked = cards_at(after.positions, stack)
+
+  require 0 <= rank < before.reading_order.size, after.grid == before.grid
+  require after.positions.size == before.positions.size, are_numbers_in(stack, after.positions)
+  require stack.size == before.reading_order.size - skipped
+  require every r in 0..stack.size {
+    stack[r] == before.reading_order[if r < rank { r } else { r + skipped }]
+  }
+
+  require is_permutation(after.reading_order, stack)
+  require is_stacked(stacked, gap), has_same_cards(stacked, after.shown())
+  require stacked[..rank] == before.shown()[..rank]
+  require every r in rank..stack.size {
+    slack_at(stacked, r, gap) == slack_at(before.shown(), r + skipped, gap)
+  }
+
+  require every number, was in before.positions {
+    now = after.positions[number]
+    now.is_in_line_with(was)
+      and now.height == (if number == target { height else was.height } else { was.height })
+      and (stack.has(number) or now == was)
+  }
+
+  claim after.is_changed_from(before, target, height)
+  claim after.positions[target].y == before.positions[target].y
+
+  shown_cards_are_stacked(before)
+  permutation_has_same_items(after.reading_order, stack)
+  was = before.shown()
+  prove every r in 0..stack.size { after.slack_of(stack[r]) == before.slack_of(stack[r]) } by {
+    old_rank = if r < rank { r } else { r + skipped }
+    slack_in_a_stack(stacked, after.shown(), r, gap)
+    slack_in_a_stack(was, was, old_rank, gap)
+    if r < rank {
+      prove stacked[..r] == stacked[..rank][..r] and was[..r] == was[..rank][..r]
+      prove stacked[r] == stacked[..rank][r] and was[r] == was[..rank][r]
+    }
+
+    prove slack_at(stacked, r, gap) == slack_at(was, old_rank, gap)
+  }
+
+  prove every r in 0..stack.size {
+    every q in 0..stack.size {
+      after.positions[stack[r]].is_below(after.positions[stack[q]])
+        == before.positions[stack[r]].is_below(before.positions[stack[q]])
+    }
+  } by {
+    prove stacked[r] == after.positions[stack[r]] and stacked[q] == after.positions[stack[q]]
+    prove was[if r < rank { r } else { r + skipped }] == before.positions[stack[r]]
+    prove was[if q < rank { q } else { q + skipped }] == before.positions[stack[q]]
+  }
+
+  prove every r, number in before.reading_order {
+    if r != rank or skipped == 0 { after.shows(number) }
+  } by {
+    prove stack[if r < rank { r } else { r - skipped }] == number
+  }
+
+  prove every number in 0..before.positions.size {
+    after.shows(number) == (before.shows(number) and (number != target or height is not none))
+  }
+}

@@ -52,6 +52,37 @@ pub proof fn ends_at_last_taken_row(column: Column) {
   claim column.end == 0 or not column.has_room(column.end - 1, column.end)
 }
 
+// There's only one way to record the same free rows.
+pub proof fn same_room_is_same_column(a: Column, b: Column) {
+  require a.end == b.end
+  require every top: Int, bottom: Int {
+    if 0 <= top < bottom { a.has_room(top, bottom) == b.has_room(top, bottom) }
+  }
+
+  claim identical(a, b)
+
+  has_the_holes_of(a, b)
+  has_the_holes_of(b, a)
+  same_members_sorted(a.holes, b.holes, (upper, lower) => upper.bottom < lower.top)
+}
+
+proof fn has_the_holes_of(a: Column, b: Column) {
+  require a.end == b.end
+  require every top: Int, bottom: Int {
+    if 0 <= top < bottom { a.has_room(top, bottom) == b.has_room(top, bottom) }
+  }
+
+  claim every hole in b.holes { a.holes.has(hole) }
+
+  prove every hole in b.holes { a.holes.has(hole) } by {
+    prove a.has_room(hole.top, hole.bottom)
+    if a.holes.first_where(h => h.top <= hole.top and hole.bottom <= h.bottom) is some(around) {
+      prove b.has_room(around.top, around.bottom)
+      prove around == hole
+    }
+  }
+}
+
 // Returns the first y, at or below `from`, where there's room for this many rows.
 pub fn Column.first_fit(self, from: Int, rows: Int) -> Int {
   require rows > 0

@@ -6,10 +6,11 @@ pub module
 
 must only panic explicitly
 
-part sliding, proofs/definitions, proofs/lemmas, proofs/rules, proofs/stacking
+part sliding, proofs/definitions, proofs/lemmas, proofs/rules, proofs/stacking, proofs/undoing
 
 import ./column {
-  Column, ends_at_last_taken_row, first_shared_fit, occupy_all, shortest, tallest_end, vacate_all,
+  Column, ends_at_last_taken_row, first_shared_fit, occupy_all, same_room_is_same_column, shortest,
+  tallest_end, vacate_all,
 }
 import ./grid { Grid }
 

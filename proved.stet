@@ -1,6 +1,6 @@
 // Rules about a caller's use of the package. This file is only here for its proofs.
 
-import ./masonry { Card, Layout }
+import ./masonry { Card, Layout, Length, undoes_a_new_height }
 
 // However the cards are divided into batches, the layout is the same, down to the holes that it
 // remembers for later cards.
@@ -18,6 +18,20 @@ pub fn batches_make_no_difference(start: Layout, batches: [List<Card>]) -> Proof
   var at_once = copy start
   at_once.append(all)
   proof_only(identical(in_batches, at_once))
+}
+
+// Changing a card's height and then changing it back restores the layout, down to the holes that it
+// remembers, so later cards land where they would have.
+pub fn changing_back_restores(start: Layout, number: Int, height: Length) -> ProofOnly<Bool> {
+  claim succeeds == (0 <= number < start.positions.size and not start.is_removed(number))
+  claim if succeeds { result }
+
+  var layout = copy start
+  _ = layout.set_height(number, height)
+  spec changed = layout
+  _ = layout.set_height(number, start.positions[number].height)
+  proof undoes_a_new_height(start, changed, layout, number, height)
+  proof_only(identical(layout, start))
 }
 
 // The other claims are about calls that return, so this says that they do. Whatever the cards are,

@@ -197,6 +197,7 @@ pub fn Layout.set_height(edit self, number: Int, height: Length) -> List<Size> f
   claim if succeeds { @is_changed_from(old self, number, height) }
   claim if succeeds { @positions[number].y == (old @positions)[number].y }
   claim if succeeds { lists_what_moved(result, old @positions, @positions) }
+  claim @height() <= (old self).height() + most_rows
 
   @change(@rank_to_change(number), height)
 }
@@ -209,6 +210,7 @@ pub fn Layout.remove(edit self, number: Int) -> List<Size> fails Refusal {
   claim if fails { identical(self, old self) }
   claim if succeeds { @is_changed_from(old self, number, none) }
   claim if succeeds { lists_what_moved(result, old @positions, @positions) }
+  claim @height() <= (old self).height() + most_rows
 
   @change(@rank_to_change(number), none)
 }

@@ -2,6 +2,10 @@
 
 import ./masonry { Card, Layout, Length, undoes_a_new_height }
 
+// A new layout has a height of 0, so it takes 2^37 cards and changes to make one this tall.
+const tallest = 1 << 62
+const most_growth = 1 << 25
+
 // However the cards are divided into batches, the layout is the same, down to the holes that it
 // remembers for later cards.
 pub fn batches_make_no_difference(start: Layout, batches: [List<Card>]) -> ProofOnly<Bool> {
@@ -34,11 +38,21 @@ pub fn changing_back_restores(start: Layout, number: Int, height: Length) -> Pro
   proof_only(identical(layout, start))
 }
 
-// The other claims are about calls that return, so this says that they do. Whatever the cards are,
-// none is refused in a layout that's far enough from 2^63 pixels tall. An empty one takes 2^37.
+// The other claims are about calls that return, so these say that they do. Whatever the cards are,
+// none is refused in a layout that's far enough from 2^63 pixels tall.
 pub fn every_card_is_accepted(edit layout: Layout, batch: [Card]) {
-  proved require layout.height() + batch.size * (1 << 25) <= 1 << 62
+  proved require layout.height() + batch.size * most_growth <= tallest
   claim never panics
+  claim layout.height() <= (old layout).height() + batch.size * most_growth
 
   layout.append(batch)
+}
+
+// Nor does a change panic there, whatever number it names. A height of none is a removal.
+pub fn no_change_panics(edit layout: Layout, number: Int, height: Length?) {
+  proved require layout.height() + most_growth <= tallest
+  claim never panics
+  claim layout.height() <= (old layout).height() + most_growth
+
+  _ = if height is some(h) { layout.set_height(number, h) } else { layout.remove(number) }
 }

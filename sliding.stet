@@ -13,6 +13,8 @@ fn Layout.change(edit self, rank: Int, height: Length?) -> List<Size> {
   claim @is_changed_from(old self, target, height)
   claim @positions[target].y == (old @positions)[target].y
   claim lists_what_moved(result, old @positions, @positions)
+  claim every number, p in @positions { p.y <= (old @positions)[number].y + most_height }
+  claim @height() <= (old self).height() + most_rows
 
   spec before = self
   spec gap = @grid.gap
@@ -26,6 +28,13 @@ fn Layout.change(edit self, rank: Int, height: Length?) -> List<Size> {
   }
 
   prove cards_at(@positions, @reading_order)[..rank] == before.shown()[..rank]
+  proof slacks_fit_after_a_change(
+    before.shown(),
+    cards_at(@positions, @reading_order),
+    rank,
+    slacks,
+    gap,
+  )
   moved = put_back(edit @columns, edit @positions, @reading_order, rank, slacks, @grid.gap)
   spec stack = @reading_order
   prove every p in @positions { p.is_on(@grid) }
@@ -90,7 +99,9 @@ fn put_back(
   proved require slacks.size == order.size - from and every slack in slacks { slack >= 0 }
   proved require is_stacked(cards_at(positions, order)[..from], gap)
   proved require records(columns, cards_at(positions, order)[..from], gap)
+  proved require slacks_fit(cards_at(positions, order), from, slacks, gap)
   claim columns.size == old columns.size and positions.size == old positions.size
+  claim every number, p in positions { p.y <= (old positions)[number].y + most_height }
   claim every number, p in positions { p.y >= 0 and p.is_like((old positions)[number]) }
   claim every r in 0..from { positions[order[r]] == (old positions)[order[r]] }
   claim every number: Size {
@@ -108,7 +119,8 @@ fn put_back(
   claim records(columns, cards_at(positions, order), gap)
 
   var moved = List<Size>()
-  spec var placed = cards_at(positions, order)[..from]
+  spec cards = cards_at(positions, order)
+  spec var placed = cards[..from]
   for rank in from..order.size {
     invariant columns.size == old columns.size and positions.size == old positions.size
     invariant every n, q in positions { q.y >= 0 and q.is_like((old positions)[n]) }
@@ -124,16 +136,24 @@ fn put_back(
       if n < positions.size { moved.has(n) == (positions[n].y != (old positions)[n].y) }
     }
 
+    invariant every r in 0..rank {
+      placed[r].y <= cards[r].y + (if r > from { most_height } else { 0 })
+    }
+
+    invariant every n, q in positions { q.y <= (old positions)[n].y + most_height }
     invariant is_stacked(placed, gap) and records(columns, placed, gap)
 
     number = order[rank]
     p = positions[number]
     prove p == (old positions)[number]
     end = tallest_end(columns[p.column..p.column + p.span])
+    proof tallest_end_is_end_under(columns, placed, p.column, p.span, gap)
+    prove every r in 0..rank { placed[r].is_like(cards[r]) }
+    prove p == cards[rank]
+    prove end + slacks[rank - from] <= p.y + (if rank > from { most_height } else { 0 })
     y = end.checked_add(slacks[rank - from]) else too_tall()
     bottom = y.checked_add(p.height + gap) else too_tall()
     spec without_it = columns
-    proof tallest_end_is_end_under(columns, placed, p.column, p.span, gap)
     occupy_all(edit columns, p.column, p.span, y, bottom)
     if y != p.y { moved.push(number) }
     positions[number].y = y

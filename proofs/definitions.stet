@@ -2,6 +2,8 @@
 
 part of masonry
 
+const most_height = 1 << 24
+
 // The most rows that a card takes up, which is the greatest height and the greatest gap.
 const most_rows = 1 << 25
 

@@ -316,3 +316,48 @@ proof fn slides_by_the_rules(
     after.shows(number) == (before.shows(number) and (number != target or height is not none))
   }
 }
+
+// Whether each card from rank `from` on could keep both its top and its slack, but for the card at
+// that rank having grown. This limits how far any card slides down.
+spec fn slacks_fit(cards: [Position], from: Int, slacks: [Int], gap: Int) -> Bool {
+  0 <= from and slacks.size == cards.size - from and every j in from..cards.size {
+    highest = cards[j].y - slacks[j - from]
+    highest >= 0 and every i in 0..j {
+      if cards[i].meets(cards[j].column, cards[j].span) {
+        cards[i].y + cards[i].height + gap <= highest + (if i == from { most_height } else { 0 })
+      }
+    }
+  }
+}
+
+proof fn slacks_fit_after_a_change(
+  was: [Position],
+  now: [Position],
+  from: Int,
+  slacks: [Int],
+  gap: Int,
+) {
+  spec skipped = was.size - now.size
+
+  require 0 <= from < was.size, 0 <= skipped <= 1, slacks.size == now.size - from
+  require every r, p in now {
+    other = was[if r < from { r } else { r + skipped }]
+    p.is_in_line_with(other) and p.y == other.y and (r == from or p.height == other.height)
+  }
+
+  require every r in from..now.size { slacks[r - from] == slack_at(was, r + skipped, gap) }
+
+  claim slacks_fit(now, from, slacks, gap)
+
+  prove every j in from..now.size {
+    every i in 0..j {
+      if now[i].meets(now[j].column, now[j].span) {
+        now[i].y + now[i].height + gap
+          <= now[j].y - slacks[j - from] + (if i == from { most_height } else { 0 })
+      }
+    }
+  } by {
+    old_rank = if i < from { i } else { i + skipped }
+    prove was[..j + skipped][old_rank] == was[old_rank]
+  }
+}

@@ -61,6 +61,7 @@ pub proof fn same_room_is_same_column(a: Column, b: Column) {
 
   claim identical(a, b)
 
+  // They have the same holes, and both keep theirs in order.
   has_the_holes_of(a, b)
   has_the_holes_of(b, a)
   same_members_sorted(a.holes, b.holes, (upper, lower) => upper.bottom < lower.top)
@@ -78,7 +79,6 @@ proof fn has_the_holes_of(a: Column, b: Column) {
     prove a.has_room(hole.top, hole.bottom)
     if a.holes.first_where(h => h.top <= hole.top and hole.bottom <= h.bottom) is some(around) {
       prove b.has_room(around.top, around.bottom)
-      prove around == hole
     }
   }
 }

@@ -170,18 +170,6 @@ pub fn Layout.append(edit self, cards: [Card]) {
 
   for at, card in cards {
     invariant identical(some(self), (old self).after_each(cards[..at]))
-    invariant @reading_order.size == old @reading_order.size + at
-    invariant every number in 0..@positions.size {
-      @shows(number) == ((old self).shows(number) or number >= old @positions.size)
-    }
-
-    invariant every i in 0..at {
-      (old self).after_each(cards[..i]) is some(before)
-        and before.scene().is_highest_allowed(@positions[old @positions.size + i])
-        and before.scene().wins_ties(@positions[old @positions.size + i])
-    }
-
-    invariant @are_near_their_turns(old @positions.size)
     invariant tallest_end(@columns) <= tallest_end(old @columns) + at * most_rows
 
     @add(card)

@@ -37,7 +37,6 @@ fn Layout.change(edit self, rank: Int, height: Length?) -> List<Size> {
   )
   moved = put_back(edit @columns, edit @positions, @reading_order, rank, slacks, @grid.gap)
   spec stack = @reading_order
-  prove every p in @positions { p.is_on(@grid) }
   restore_order(edit @reading_order, @positions, rank)
   proof sorts_a_stack(@positions, stack, @reading_order, @grid)
   proof records_any_order(@columns, cards_at(@positions, stack), @shown(), gap)
@@ -66,7 +65,6 @@ fn lift(
   var slacks = List.filled(order.size - from, 0)
   for rank in reverse from..order.size {
     invariant columns.size == old columns.size and records(columns, cards[..rank], gap)
-    invariant slacks.size == order.size - from
     invariant every r in rank..order.size { 0 <= slacks[r - from] == slack_at(cards, r, gap) }
 
     p = positions[order[rank]]
@@ -122,10 +120,10 @@ fn put_back(
   spec cards = cards_at(positions, order)
   spec var placed = cards[..from]
   for rank in from..order.size {
-    invariant columns.size == old columns.size and positions.size == old positions.size
-    invariant every n, q in positions { q.y >= 0 and q.is_like((old positions)[n]) }
-    invariant every r in 0..from { positions[order[r]] == (old positions)[order[r]] }
+    // The columns hold just the cards before this one, each below those before it.
     invariant placed.size == rank and every r in 0..rank { placed[r] == positions[order[r]] }
+    invariant is_stacked(placed, gap) and records(columns, placed, gap)
+
     invariant every n: Size {
       if n < positions.size and not order[from..rank].has(n) { positions[n] == (old positions)[n] }
     }
@@ -136,29 +134,25 @@ fn put_back(
       if n < positions.size { moved.has(n) == (positions[n].y != (old positions)[n].y) }
     }
 
+    // A card slides down by no more than the changed one can have grown.
     invariant every r in 0..rank {
       placed[r].y <= cards[r].y + (if r > from { most_height } else { 0 })
     }
 
-    invariant every n, q in positions { q.y <= (old positions)[n].y + most_height }
-    invariant is_stacked(placed, gap) and records(columns, placed, gap)
-
     number = order[rank]
     p = positions[number]
     prove p == (old positions)[number]
-    end = tallest_end(columns[p.column..p.column + p.span])
+    resting_y = tallest_end(columns[p.column..p.column + p.span])
     proof tallest_end_is_end_under(columns, placed, p.column, p.span, gap)
-    prove every r in 0..rank { placed[r].is_like(cards[r]) }
     prove p == cards[rank]
-    prove end + slacks[rank - from] <= p.y + (if rank > from { most_height } else { 0 })
-    y = end.checked_add(slacks[rank - from]) else too_tall()
+    prove resting_y + slacks[rank - from] <= p.y + (if rank > from { most_height } else { 0 })
+    y = resting_y.checked_add(slacks[rank - from]) else too_tall()
     bottom = y.checked_add(p.height + gap) else too_tall()
     spec without_it = columns
     occupy_all(edit columns, p.column, p.span, y, bottom)
     if y != p.y { moved.push(number) }
     positions[number].y = y
     proof records_one_more(without_it, columns, placed, positions[number], gap)
-    proof earlier_slacks_stand(placed, positions[number], gap)
     spec placed = placed + [positions[number]]
   }
 

@@ -60,17 +60,9 @@ proof fn near_turn_counts_cards(layout: Layout, column: Int, y: Int, distance: S
 
   // The cards that it would pass are all at the end of the reading order.
   kept = as_read.size - distance
-  if kept > 0 {
-    if layout.is_near_turn(column, y, distance) {
-      prove as_read[..kept].count(p => not p.precedes(y, column)) == 0
-      prove as_read.count(p => not p.precedes(y, column)) <= distance
-    } else {
-      prove every p in as_read[kept - 1..] { not p.precedes(y, column) }
-      prove as_read[kept - 1..].count(p => not p.precedes(y, column)) == distance + 1
-      count_join(as_read[..kept - 1], as_read[kept - 1..], p => not p.precedes(y, column))
-      prove as_read[..kept - 1] + as_read[kept - 1..] == as_read
-      prove as_read.count(p => not p.precedes(y, column)) > distance
-    }
+  if kept > 0 and not layout.is_near_turn(column, y, distance) {
+    prove as_read[kept - 1..].count(p => not p.precedes(y, column)) == distance + 1
+    count_join(as_read[..kept - 1], as_read[kept - 1..], p => not p.precedes(y, column))
   }
 }
 

@@ -53,6 +53,7 @@ proof fn apart_is_clear(a: Position, b: Position, grid: Grid) {
     == (a.is_clear_below(b, grid.gap) or b.is_clear_below(a, grid.gap))
 }
 
+// The reading order is a stack, which is why cards can be lifted from its end.
 proof fn shown_cards_are_stacked(layout: Layout) {
   claim is_stacked(layout.shown(), layout.grid.gap) and has_no_repeats(layout.reading_order)
 
@@ -83,15 +84,6 @@ proof fn sorts_a_stack(positions: [Position], stack: [Size], order: [Size], grid
 
   claim has_same_cards(cards_at(positions, stack), cards)
 
-  stacked = cards_at(positions, stack)
-  permutation_map(order, stack, number => positions[number])
-  permutation_has_same_items(cards, stacked)
-  permutation_all_pairs(
-    cards,
-    stacked,
-    (a, b) => a.is_clear_below(b, grid.gap) or b.is_clear_below(a, grid.gap),
-  )
-  prove is_stacked(cards, grid.gap)
   prove every j in 0..cards.size {
     every i in 0..j { cards[i].is_apart_from(cards[j], grid.gap) }
   } by {
@@ -103,11 +95,13 @@ spec fn has_same_cards(a: [Position], b: [Position]) -> Bool {
   (every p in a { b.has(p) }) and every p in b { a.has(p) }
 }
 
+// The columns don't record the order in which the cards came.
 proof fn records_any_order(columns: [Column], a: [Position], b: [Position], gap: Int) {
   require records(columns, a, gap), has_same_cards(a, b)
   claim records(columns, b, gap)
 }
 
+// Taking a card's rows records it.
 proof fn records_one_more(
   before: [Column],
   after: [Column],
@@ -127,6 +121,7 @@ proof fn records_one_more(
   claim records(after, cards + [new], gap)
 }
 
+// The last card of a stack is the lowest in each of its columns.
 proof fn lowest_card_fills_the_ends(
   columns: [Column],
   cards: [Position],
@@ -138,10 +133,9 @@ proof fn lowest_card_fills_the_ends(
   claim every c, column in columns {
     if lowest.covers(c) { column.is_full_from(lowest.y) }
   }
-
-  prove (cards + [lowest])[cards.size] == lowest
 }
 
+// Freeing the rows of a stack's last card leaves the others recorded.
 proof fn records_one_less(
   before: [Column],
   after: [Column],
@@ -161,14 +155,12 @@ proof fn records_one_less(
 
   claim records(after, cards, gap)
 
-  prove every i, p in cards { (cards + [lowest])[i] == p }
-  prove (cards + [lowest])[cards.size] == lowest
-  prove every c, column in after { has_room_left_by(column, c, cards, gap) }
   prove every c, column in after { ends_below(column, c, cards, gap) } by {
     if lowest.covers(c) { room_gives_the_end(column, c, cards, gap) }
   }
 }
 
+// A column that has the right rows free also ends in the right place.
 proof fn room_gives_the_end(column: Column, c: Int, cards: [Position], gap: Gap) {
   require has_room_left_by(column, c, cards, gap)
   require every p in cards {
@@ -186,6 +178,7 @@ proof fn room_gives_the_end(column: Column, c: Int, cards: [Position], gap: Gap)
   }
 }
 
+// The columns' ends give the same resting place as the cards themselves.
 proof fn tallest_end_is_end_under(
   columns: [Column],
   cards: [Position],
@@ -198,9 +191,6 @@ proof fn tallest_end_is_end_under(
   claim tallest_end(columns[first..first + span]) == end_under(cards, first, span, gap)
 
   end = tallest_end(columns[first..first + span])
-  prove every c in first..first + span { columns[c].end <= end } by {
-    prove columns[first..first + span][c - first] == columns[c]
-  }
 
   prove every p in cards {
     if p.meets(first, span) { p.y + p.height + gap <= end }
@@ -210,37 +200,10 @@ proof fn tallest_end_is_end_under(
   }
 }
 
-// A card on the end of a stack changes no other card's slack.
-proof fn earlier_slacks_stand(cards: [Position], new: Position, gap: Int) {
-  spec next = cards + [new]
-
-  claim slack_at(next, cards.size, gap) == new.y - end_under(cards, new.column, new.span, gap)
-  claim every rank in 0..cards.size { slack_at(next, rank, gap) == slack_at(cards, rank, gap) }
-
-  prove next[..cards.size] == cards
-  prove every rank in 0..cards.size { next[..rank] == cards[..rank] }
-}
-
 // In a stack, the cards above one are those before it that share a column with it.
 proof fn slack_in_a_stack(stack: [Position], cards: [Position], rank: Int, gap: Gap) {
   require is_stacked(stack, gap), has_same_cards(stack, cards), 0 <= rank < stack.size
   claim slack_at(stack, rank, gap) == stack[rank].y - resting_place(cards, stack[rank], gap)
-
-  card = stack[rank]
-  end = end_under(stack[..rank], card.column, card.span, gap)
-  prove every i, p in stack {
-    card.is_below(p) == (i < rank and p.meets(card.column, card.span))
-  }
-
-  prove every i, p in stack {
-    if card.is_below(p) { p.y + p.height + gap <= end }
-  } by {
-    prove stack[..rank][i] == p
-  }
-
-  prove resting_place(cards, card, gap) <= end
-  prove every p in stack[..rank] { cards.has(p) }
-  prove end <= resting_place(cards, card, gap)
 }
 
 // Putting the cards back in their old order, each with its old slack, is what the rules ask for.
@@ -287,12 +250,6 @@ proof fn slides_by_the_rules(
     old_rank = if r < rank { r } else { r + skipped }
     slack_in_a_stack(stacked, after.shown(), r, gap)
     slack_in_a_stack(was, was, old_rank, gap)
-    if r < rank {
-      prove stacked[..r] == stacked[..rank][..r] and was[..r] == was[..rank][..r]
-      prove stacked[r] == stacked[..rank][r] and was[r] == was[..rank][r]
-    }
-
-    prove slack_at(stacked, r, gap) == slack_at(was, old_rank, gap)
   }
 
   prove every r in 0..stack.size {
@@ -311,10 +268,6 @@ proof fn slides_by_the_rules(
   } by {
     prove stack[if r < rank { r } else { r - skipped }] == number
   }
-
-  prove every number in 0..before.positions.size {
-    after.shows(number) == (before.shows(number) and (number != target or height is not none))
-  }
 }
 
 // Whether each card from rank `from` on could keep both its top and its slack, but for the card at
@@ -330,6 +283,7 @@ spec fn slacks_fit(cards: [Position], from: Int, slacks: [Int], gap: Int) -> Boo
   }
 }
 
+// The slacks from before a change fit the cards after it, since at most one card grew.
 proof fn slacks_fit_after_a_change(
   was: [Position],
   now: [Position],
@@ -348,16 +302,4 @@ proof fn slacks_fit_after_a_change(
   require every r in from..now.size { slacks[r - from] == slack_at(was, r + skipped, gap) }
 
   claim slacks_fit(now, from, slacks, gap)
-
-  prove every j in from..now.size {
-    every i in 0..j {
-      if now[i].meets(now[j].column, now[j].span) {
-        now[i].y + now[i].height + gap
-          <= now[j].y - slacks[j - from] + (if i == from { most_height } else { 0 })
-      }
-    }
-  } by {
-    old_rank = if i < from { i } else { i + skipped }
-    prove was[..j + skipped][old_rank] == was[old_rank]
-  }
 }

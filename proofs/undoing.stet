@@ -20,10 +20,7 @@ internal proof fn undoes_a_new_height(
     back.shows(n) and changed.shows(n) and changed.reading_order.has(n)
   }
 
-  prove back.is_like(start)
-
   same_slacks_are_same_tops(back, start, start.reading_order.size)
-  prove every n in 0..start.positions.size { back.positions[n] == start.positions[n] }
   same_cards_are_same_layout(back, start)
 }
 
@@ -59,8 +56,6 @@ proof fn same_slacks_are_same_tops(a: Layout, b: Layout, count: Int) {
     prove every n in a.reading_order { a.shows(n) and b.shows(n) and b.reading_order.has(n) }
     prove every rank, n in b.reading_order {
       if in_b.is_below(b.positions[n]) { rank < count - 1 and a.positions[n] == b.positions[n] }
-    } by {
-      prove b.shown()[rank] == b.positions[n] and b.shown()[count - 1] == in_b
     }
 
     prove every p in a.shown() {
@@ -72,7 +67,6 @@ proof fn same_slacks_are_same_tops(a: Layout, b: Layout, count: Int) {
     }
 
     prove resting_place(a.shown(), in_a, a.grid.gap) == resting_place(b.shown(), in_b, b.grid.gap)
-    prove in_a == in_b
   }
 }
 
@@ -90,7 +84,6 @@ proof fn same_cards_are_same_layout(a: Layout, b: Layout) {
     b.reading_order,
     (m, n) => is_number_before(a.positions, m, n),
   )
-  prove a.shown() == b.shown()
   prove every c in 0..a.columns.size { identical(a.columns[c], b.columns[c]) } by {
     same_room_is_same_column(a.columns[c], b.columns[c])
   }

@@ -1,6 +1,7 @@
 // Changes cards after they're placed, as a caller would.
 
 import masonry { Card, Layout, Length, Options }
+import random
 
 // Returns a layout of columns that are 100 wide.
 fn laid_out(columns: Int, cards: [Card], gap: Int = 0, max_distance: Size = 12) -> Layout {
@@ -137,4 +138,32 @@ test "a removed card's number is refused, though another card has slid into its 
   expect layout.set_height(1, 10) fails :removed(1)
   expect layout.positions == before.positions and layout.reading_order == before.reading_order
   expect layout.height() == 520 and layout.shortest_column_end() == 460
+}
+
+type Few = Int where 1 <= it <= 8
+
+test "a loader still stops after changes have left the columns uneven" (
+  columns: Few,
+  span: Few,
+  max_distance: Size,
+  seed: Int,
+) {
+  var layout = laid_out(columns, [], 0, max_distance), rng = random.new(seed)
+  for _ in 0..40 {
+    layout.append([wide(1 + rng.below(10), span: 1 + rng.below(3))])
+  }
+
+  for number in 0..40 {
+    if rng.chance(0.3) {
+      _ = layout.remove(number)
+    } else if rng.chance(0.3) {
+      _ = layout.set_height(number, 1 + rng.below(100))
+    }
+  }
+
+  // That many cards would fill every column this far, with the usual 12 to spare and one a column.
+  goal = layout.height() + 10
+  most = (goal / 10 + 1) * columns + 12 + columns
+  layout.append(List.filled(most, wide(10, span)))
+  expect layout.shortest_column_end() >= goal
 }

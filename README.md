@@ -1,8 +1,9 @@
 # masonry
 
 Steady masonry columns for an endless feed. It drops cards of differing heights into columns, fills
-the holes that wide cards leave, and appends new batches without moving what's already shown. It
-only works out the positions, and the drawing is yours.
+the holes that wide cards leave, and appends new batches without moving what's already shown. A card
+can later change its height or be removed, and the others only slide up or down. It only works out
+the positions, and the drawing is yours.
 
 Add it to a Stet program with `stet add PATH_TO_THIS_FOLDER feed/masonry`.
 
@@ -26,6 +27,15 @@ fn main() {
   }
 
   Console.print("the shortest column ends at {layout.shortest_column_end()}")
+
+  // A post is hidden. Only the cards that moved have to be drawn again.
+  for number in layout.remove(1) {
+    Console.print("card {number} slides to {layout.positions[number].y}")
+  }
+
+  // Its picture then finishes loading, which is too late to matter.
+  moved = layout.set_height(1, 120) catch :removed(_) { [] }
+  Console.print("{moved.size} more cards move")
 }
 ```
 ```text
@@ -34,6 +44,8 @@ card 1: 200 x 100 at (210, 0)
 card 3: 200 x 150 at (210, 110)
 card 2: 410 x 150 at (0, 310)
 the shortest column ends at 460
+card 3 slides to 0
+0 more cards move
 ```
 
 demo/main.stet loads a feed until it fills a screen, and draws it. Build it with
@@ -45,8 +57,11 @@ demo/main.stet loads a feed until it fills a screen, and draws it. Build it with
 |-|-|
 | `Layout.new(options)` | Makes an empty layout, with as many equal columns as fit. |
 | `append(cards)` | Places a batch. Each `Card` has a `height`, and a `span` of 1 unless you say otherwise. |
-| `positions` | Each card's `x`, `y`, `width`, `height`, `column` and `span`, in the order appended. |
-| `reading_order` | Indexes into `positions`, from top to bottom and then from left to right. |
+| `set_height(number, height)` | Gives a card a new height. Returns the numbers of the cards whose top moved, in ascending order. The card itself keeps its top, so redraw it as well. |
+| `remove(number)` | Removes a card. Returns the cards that moved, in the same way. |
+| `is_removed(number)` | Whether a card was removed. It's false for a number that was never given out. |
+| `positions` | Each card's `x`, `y`, `width`, `height`, `column` and `span`, in the order appended. A card's index here is its number. A removed card stays, with its last position, so draw from `reading_order`. |
+| `reading_order` | The numbers of the cards that aren't removed, from top to bottom and then from left to right. |
 | `shortest_column_end()` | Where the shortest column ends. Load more when the screen gets near it. |
 | `height()` | Where the tallest column ends, which is the height to give the container. |
 | `card_width(span)` | How wide a card will be, so that you can measure its height first. |
@@ -61,60 +76,98 @@ demo/main.stet loads a feed until it fills a screen, and draws it. Build it with
 
 - Lengths are whole pixels from 1 to 2^24, and a gap may be 0. A span is at least 1, and
   `max_distance` is from 0 to 2^56. A number that's out of range panics where you build the `Card` or
-  `Options` or call `card_width`, so pass outside numbers through `Length.of`, `Gap.of`, `Span.of` or
-  `Size.of`.
+  `Options` or call `card_width` or `set_height`, so pass outside numbers through `Length.of`,
+  `Gap.of`, `Span.of` or `Size.of`. A card's number can be any Int.
 - A card that spans more columns than there are is narrowed to fit.
 - A hole is any space above a card in its column. `max_distance` doesn't hold back a card that goes
   at the end of its columns, and doesn't limit how many later cards are read ahead of a card.
 - Among many wide cards, the shortest column may stop growing until about 12 cards lie past its end,
   or for longer beside a very tall card. A loader that waits for it loads those cards too.
-- When the container's width or a card's height changes, make a new layout and append the cards again.
+- When the container's width changes, make a new layout and append the cards again.
 
 A million cards in five columns take about half a second. A card's cost grows with the number of
 columns times its span, with the holes within `max_distance` of it, and with the cards that it's read
 ahead of. So the feed's length hardly matters unless `max_distance` is as large as the feed. Then
 every old hole is searched, and 100,000 cards take a quarter of a second, but a million about 20 s.
 
+## Changing and removing cards
+
+A card's *resting place* is a gap below the lowest bottom of the cards above it in its columns, or 0
+if there are none. After a change, every remaining card is as far below its resting place as it was
+before, which for nearly all is not at all. So growing uses up blank space before it pushes a wide
+card down, and shrinking or removing pulls up what rested on the card. Blank space that's left is a
+hole like any other.
+
+Both calls fail with a `Refusal`, and change nothing, if the number was never given out
+(`:no_such_card(number)`) or is a removed card's (`:removed(number)`).
+
+A change's cost goes with the cards that are read after the changed one, whether they move or not,
+and with any that a card slides up past. With a million cards, a thousand changes among the last
+hundred take about 3 ms in all, and one change to the first card takes about 80 ms.
+
 ## What's proved
 
-For every layout and every batch:
+After any mix of appends, height changes and removals:
 - Cards never overlap. They stay a gap apart, and inside the container.
-- No method moves an earlier card.
+- The reading order has every card that isn't removed once, from top to bottom and then from left to
+  right, and `is_removed` is true of just the others.
+- `shortest_column_end` and `height` are where the shortest and the tallest column's cards end.
+- The columns are as many and as wide as fit, and no narrower than the minimum unless the container is.
+
+For every batch, whatever came before it:
+- Appending moves no earlier card.
 - Each new card gets its height and its span, at the width that `card_width` gave before it was
   appended. That width is the same whatever has been placed, even if nothing has.
 - However cards are divided into batches, the layout is the same as if they came at once, down to
   the holes that it remembers.
-- A card that fills a hole is read ahead of at most `max_distance` earlier cards.
-- Each card goes as high as those rules allow.
+- A card that fills a hole is placed ahead of at most `max_distance` earlier cards in the reading
+  order. Removed cards don't count.
+- Each card is placed as high as those rules allow, among the cards as they then stand.
 - Of several equally high places, it takes the one that NOTES.md describes, which is usually the
   leftmost. So the rules leave each card exactly one place.
-- The reading order has every card once, from top to bottom and then from left to right.
-- `shortest_column_end` and `height` are where the shortest and the tallest column's cards end.
-- The columns are as many and as wide as fit, and no narrower than the minimum unless the container is.
-- Appending always ends, and no index or sum goes out of range. No call panics in a feed of up to
-  2^37 cards.
 
-The rules for where a card goes are written out in proofs/rules.stet, from the cards alone.
+For every change:
+- It's refused just when the number was never given out or is a removed card's, and then nothing
+  changes.
+- Otherwise that card gets its new height and keeps its top, or is removed. No other card is resized
+  or removed, and none is renumbered.
+- No card moves sideways, or past another in its column.
+- Every remaining card is exactly as far below its resting place as it was.
+- It returns exactly the cards whose top moved, in ascending order.
+- Changing a height and then changing it back restores the layout, down to the holes that it
+  remembers. So later cards land where they would have.
+
+Appends and changes always end, and no index or sum goes out of range. No call panics within a
+layout's first 2^37 cards and changes.
+
+The rules for where a card goes and how it slides are written out in proofs/rules.stet, from the
+cards alone.
 
 ### Where the proofs stop
 
 - They start from numbers that are in range. That's checked where you build a `Card` or `Options`,
-  or pass a span to `card_width`.
-- Past 2^37 cards, that the layout stays under 2^63 pixels tall is checked for each card, and
-  `append` panics if it wouldn't. The other rules hold for every call that returns.
-- The batch rule compares real calls of `append`, in proved.stet. Its proof goes through the helper
-  `Layout.with_card`, which is proved to return. Only the standard library's claims are assumed.
+  or pass a span to `card_width` or a height to `set_height`.
+- Past 2^37 cards and changes, that the layout stays under 2^63 pixels tall is checked for each card
+  that's placed or slid, and the call panics if it wouldn't. The other rules hold for every call that
+  returns.
+- The batch rule and the one about changing back compare real calls, in proved.stet. The rules for a
+  batch go through the helper `Layout.with_card`, which is proved to return. Only the standard
+  library's claims are assumed.
 - They say nothing about time or memory, and a call can still run out of memory.
 
 ## What's only tested
 
 - The defaults of `gap`, `max_distance` and `span`, and the limits on lengths.
+- Which of the two refusals a change gets.
 - The example above. test/readme.sh runs it in a new program, and compares what it prints.
 - That the shortest column keeps growing, so that a loader stops. The tests let it fall behind the
-  tallest by 12 cards, or `max_distance` if that's less, and one more for each column.
+  tallest by 12 cards, or `max_distance` if that's less, and one more for each column. After changes,
+  they only require it to catch up.
 - How tightly cards pack. test/large.stet requires a million random cards and their gaps to cover
   97% of the area. It prints how long they take, but nothing checks that.
+- The cost of a change. test/large.stet allows half a second for a thousand changes among the last
+  hundred cards of a million.
 - The demo.
 
 As a check on the claims themselves, tests/model.tests compares whole layouts with a slow model
-that tries every pixel.
+that tries every pixel, and that after a change moves every card until they all settle.

@@ -161,7 +161,7 @@ test "a loader still stops after changes have left the columns uneven" (
     }
   }
 
-  // That many cards would fill every column this far, with the usual 12 to spare and one a column.
+  // This is enough cards to fill every column that far, and for 12 more to strand the shortest.
   goal = layout.height() + 10
   most = (goal / 10 + 1) * columns + 12 + columns
   layout.append(List.filled(most, wide(10, span)))

@@ -1,7 +1,11 @@
 # Notes
 
 ## Open questions
-None.
+- **Should a card keep its side even if that stops the shortest column for good?** If every card asks
+  for the left, the other columns would stay empty, and a loader that waits for the shortest column
+  would never stop. That breaks rule 9, which the ticket about sides doesn't name, so rule 9 is kept
+  and a side gives way, as rule 14 says. The alternative is that sides always win, and that rule 9
+  only holds while cards with no side keep coming.
 
 ## Rules that must always hold
 1. After any mix of appends, height changes and removals, cards stay a gap apart and inside the
@@ -10,7 +14,8 @@ None.
 3. Between changes, adding cards in several batches gives exactly the same layout as adding them at
    once.
 4. A card fills a hole only if, when it's placed, it's within the allowed distance from its turn.
-5. Each card is placed as high as those rules let it, among the cards as they then stand.
+5. Each card is placed as high as those rules let it, among the cards as they then stand. For one
+   that keeps to a side, that's in the columns of that side, even if there's a higher place elsewhere.
 6. The reading order has every card that isn't removed once, from top to bottom and then from left
    to right.
 7. The reported end of the shortest column is where that column's lowest card really ends.
@@ -24,6 +29,10 @@ None.
     exactly, and later cards land where they would have.
 13. A card's number never changes, and is never used again. A change to a number that was never
     given out, or is a removed card's, is refused without a crash, and nothing changes.
+14. A card on the left starts in the first column, and one on the right ends in the last. The one
+    exception is for rule 9: if 12 cards in a row have kept to a side that leaves out a stranded
+    column, and the next would too, it's placed as if it had no side. The count then starts again.
+15. Asking for a side never changes a card's width or height, and moves no earlier card.
 
 ## Other rules
 - A card's distance from its turn is counted in places of the reading order, and not in pixels. It's
@@ -33,9 +42,11 @@ None.
   filling a hole, and no distance limits it.
 - The distance only limits how far ahead of its turn a card is. Any number of later cards may come
   to be read before it, even if it filled a hole.
-- Of several equally high places, a new card takes the leftmost. But once a card at the end of the
-  shortest column would be read ahead of more than 12 cards, or more than `max_distance` if that's
-  less, a place that covers that column comes first. That keeps it growing among wide cards.
+- The shortest column, or the leftmost of several, is *stranded* once a card at its end would be read
+  ahead of more than 12 cards, or more than `max_distance` if that's less.
+- Of several equally high places, a new card takes the leftmost. But a place that covers a stranded
+  column comes first. That keeps it growing among wide cards.
+- Once placed, a card with a side is like any other, and doesn't reserve its side.
 - If the top of a hole is too far from a card's turn, the card may still take a lower part of it,
   with blank space above. That's level with the last card that it mustn't pass, or a pixel lower if
   it's to that card's left.

@@ -40,8 +40,12 @@ pub data Options {
   max_distance: Size = 12,
 }
 
-// A card that spans more columns than there are is narrowed to fit.
-pub data Card { height: Length, span: Span = 1 }
+// A card on the left starts in the first column, and one on the right ends in the last.
+pub type Side = left | right
+
+// A card that spans more columns than there are is narrowed to fit. With no side, it goes wherever
+// it can be highest.
+pub data Card { height: Length, span: Span = 1, side: Side? = none }
 
 // A card's rectangle, and the columns that it covers.
 pub data Position { x: Int, y: Int, width: Int, height: Length, column: Size, span: Span }
@@ -306,8 +310,20 @@ fn Layout.rank_of(self, position: Position) -> Int {
   @reading_order.partition_point(index => @positions[index].is_read_before(position))
 }
 
-// Returns the highest place for a card. Of several that are equally high, it's the leftmost one
-// that covers a stranded column, or else just the leftmost.
+// Returns the first and the last column in which a card may start.
+fn Layout.starts_for(self, span: Int, side: Side?) -> (Int, Int) {
+  require 1 <= span <= @grid.column_count
+
+  last = @grid.column_count - span
+  match side {
+    none => (0, last)
+    some(:left) => (0, 0)
+    some(:right) => (last, last)
+  }
+}
+
+// Returns the highest place for a card, on its side if it has one. Of several that are equally
+// high, it's the leftmost one that covers a stranded column, or else just the leftmost.
 fn Layout.position_for(self, card: Card) -> Position {
   claim result.is_on(@grid) and result.is_sized_for(card, @grid)
   claim @accepts(result.column, result.span, result.y, card.height + @grid.gap)
@@ -323,8 +339,9 @@ fn Layout.position_for(self, card: Card) -> Position {
   span = min(card.span, @grid.column_count)
   rows = card.height + @grid.gap
   stranded = @stranded_column()
-  var column = 0, y = @highest_y(0, span, rows)
-  for other in 1..@grid.column_count - span + 1 {
+  (first, last) = @starts_for(span, card.side)
+  var column = first, y = @highest_y(first, span, rows)
+  for other in first + 1..last + 1 {
     invariant every tried in 0..other {
       every higher in 0..y { not @accepts(tried, span, higher, rows) }
     }

@@ -23,7 +23,7 @@ test "an empty layout has columns but no height" {
 test "the defaults are the ones that README.md gives" {
   options = Options { width: 200, min_column_width: 100 }
   expect options.gap == 0 and options.max_distance == 12
-  expect Card { height: 1 }.span == 1
+  expect Card { height: 1 }.span == 1 and Card { height: 1 }.side is none
 }
 
 test "by default cards touch, and a hole is filled from 12 places back but not from 13" {

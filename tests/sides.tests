@@ -1,0 +1,74 @@
+// Asks for a side, as a caller would.
+
+import masonry { Card, Layout, Length, Options }
+
+// Returns a layout that has three columns, unless it's given another width.
+fn laid_out(cards: [Card], width: Length = 320, max_distance: Size = 12) -> Layout {
+  var layout = Layout.new(Options { width, min_column_width: 100, gap: 10, max_distance })
+  layout.append(cards)
+  layout
+}
+
+fn plain(height: Length, span: Int = 1) -> Card { Card { height, span } }
+fn left(height: Length, span: Int = 1) -> Card { Card { height, span, side: :left } }
+fn right(height: Length, span: Int = 1) -> Card { Card { height, span, side: :right } }
+
+// Returns each card's column and y.
+fn places(layout: Layout) -> List<(Int, Int)> { layout.positions.map(p => (Int(p.column), p.y)) }
+
+// These leave a hole from 110 to 310 in the second and third columns.
+fn over_a_hole() -> List<Card> { [plain(300), plain(100), plain(100), plain(50, span: 3)] }
+
+test "a card on the right ends in the last column, and is read in its place" {
+  layout = laid_out([right(50), plain(80)])
+  expect places(layout) == [(2, 0), (0, 0)] and layout.reading_order == [1, 0]
+  expect layout.shortest_column_end() == 0 and layout.height() == 80
+}
+
+test "a card on the left passes up a higher place, and then slides like any other" {
+  var layout = laid_out([plain(300), plain(100), plain(200), left(50), plain(40)])
+  expect places(layout)[3..] == [(0, 310), (1, 110)] and layout.reading_order == [0, 1, 2, 4, 3]
+  expect layout.shortest_column_end() == 150 and layout.height() == 360
+
+  expect layout.set_height(0, 120) == [3] and places(layout)[3] == (0, 130)
+  expect layout.remove(0) == [3] and places(layout)[3] == (0, 0)
+}
+
+test "a wide card on the right covers the last columns" {
+  start = [plain(100), plain(100), plain(200)]
+  p = laid_out(start + [right(60, span: 2)]).positions[3]
+  expect (p.column, p.y, p.x, p.width) == (1, 210, 110, 210)
+  expect places(laid_out(start + [plain(60, span: 2)]))[3] == (0, 110)
+}
+
+test "a card only fills a hole that's on its side, in one batch or in three" {
+  var layout = laid_out(over_a_hole())
+  expect places(layout)[3] == (0, 310)
+
+  for batch in [right(150), left(150), plain(150)].chunks(each(3, 1)) { layout.append(batch) }
+  expect places(layout)[4..] == [(2, 110), (0, 370), (1, 110)]
+  expect layout.reading_order == [0, 1, 2, 6, 4, 3, 5]
+}
+
+test "a card goes at the end of its side if the hole there is too small or too far" {
+  expect places(laid_out(over_a_hole() + [right(190)]))[4] == (2, 110)
+  expect places(laid_out(over_a_hole() + [right(191)]))[4] == (2, 370)
+  expect places(laid_out(over_a_hole() + [right(150)], max_distance: 0))[4] == (2, 370)
+}
+
+test "a card that covers every column is on both sides" {
+  (width, span) = each((320, 9), (150, 1))
+  layout = laid_out([right(70, span), left(30, span)], width)
+  expect places(layout) == [(0, 0), (0, 80)]
+  expect layout.positions.all(p => p.width == width)
+}
+
+test "the pixels that are left over stay to the right of a card on the right" {
+  p = laid_out([right(50)], width: 322).positions[0]
+  expect (p.column, p.y, p.x, p.width) == (2, 0, 220, 100)
+}
+
+test "a card doesn't reserve its side, either above it or below" {
+  layout = laid_out([plain(200), plain(300), right(50, span: 2), plain(100), plain(40, span: 3)])
+  expect places(layout)[2..] == [(1, 310), (2, 0), (0, 370)]
+}

@@ -1,7 +1,7 @@
 // Compares the package with a slow model that tries every pixel row of every column. The model
 // remembers nothing but the cards that it has placed, and calls none of the package's code.
 
-import masonry { Card, Layout, Length, Options }
+import masonry { Card, Layout, Length, Options, Side }
 import random
 
 data Rules { columns: Int, gap: Int, max_distance: Int }
@@ -11,6 +11,14 @@ fn Spot.covers(self, column: Int) -> Bool { @column <= column < @column + @span 
 
 fn Spot.shares_a_column(self, other: Spot) -> Bool {
   @covers(other.column) or other.covers(@column)
+}
+
+fn is_on_side(rules: Rules, spot: Spot, side: Side?) -> Bool {
+  match side {
+    none => true
+    some(:left) => spot.covers(0)
+    some(:right) => spot.covers(rules.columns - 1)
+  }
 }
 
 fn is_allowed(rules: Rules, placed: [Spot], spot: Spot) -> Bool {
@@ -42,7 +50,8 @@ fn next_spot(rules: Rules, placed: [Spot], card: Card) -> Spot {
       height: card.height,
     })
 
-    allowed = row.filter(spot => is_allowed(rules, placed, spot))
+    allowed =
+      row.filter(spot => is_on_side(rules, spot, card.side) and is_allowed(rules, placed, spot))
     if is_stranded and allowed.first_where(spot => spot.covers(shortest)) is some(spot) {
       return spot
     }
@@ -213,21 +222,21 @@ fn random_height(edit rng: random.Rng) -> Length {
   1 + rng.below(if rng.chance(0.3) { 20 } else { 4 })
 }
 
-fn random_batch(edit rng: random.Rng, size: Int) -> Call {
+fn random_cards(edit rng: random.Rng, size: Int) -> List<Card> {
   var batch = List<Card>()
   for _ in 0..size {
     height = random_height(edit rng)
     batch.push(Card { height, span: if rng.chance(0.35) { 2 + rng.below(3) } else { 1 } })
   }
 
-  :append(batch)
+  batch
 }
 
 test "long feeds with many holes match the model" {
   columns = each(2, 3, 5, 8)
   max_distance = each(0, 1, 4, 12, 1000)
   var rng = random.new(columns + max_distance), calls = List<Call>()
-  for _ in 0..12 { calls.push(random_batch(edit rng, 10)) }
+  for _ in 0..12 { calls.push(:append(random_cards(edit rng, 10))) }
 
   expect_same_as_model(Rules { columns, gap: each(0, 1), max_distance }, calls)
 }
@@ -237,11 +246,52 @@ test "long feeds with many changes match the model" {
   max_distance = each(0, 1, 4, 1000)
   var rng = random.new(columns + max_distance), calls = List<Call>()
   for batch in 1..=12 {
-    calls.push(random_batch(edit rng, 5))
+    calls.push(:append(random_cards(edit rng, 5)))
     for _ in 0..rng.below(5) {
       number = rng.below(5 * batch)
       calls.push(:change(number, if rng.chance(0.6) { random_height(edit rng) } else { none }))
     }
+  }
+
+  expect_same_as_model(Rules { columns, gap: each(0, 1), max_distance }, calls)
+}
+
+type SidedSteps = List<(SidedBatch, Number, Few?)> where it.size <= 6
+type SidedBatch = List<(Few, Few, Side?)> where it.size <= 8
+
+test "generated cards with sides match the model, through changes too" (
+  columns: Few,
+  gap: Slack,
+  max_distance: Slack,
+  steps: SidedSteps,
+) {
+  var calls = List<Call>()
+  for (batch, number, height) in steps {
+    calls.push(:append(batch.map(((tall, span, side)) => Card { height: tall, span, side })))
+    calls.push(:change(number, height))
+  }
+
+  expect_same_as_model(Rules { columns, gap, max_distance }, calls)
+}
+
+test "long feeds with sides match the model" {
+  columns = each(2, 3, 6)
+  max_distance = each(0, 4, 1000)
+
+  // In some of these, every card asks for a side.
+  (percent_left, percent_right) = each((15, 15), (50, 50), (100, 0), (0, 95))
+  var rng = random.new(columns + max_distance + percent_left), calls = List<Call>()
+  for turn in 1..=10 {
+    var batch = random_cards(edit rng, 6)
+    for edit card in batch {
+      roll = rng.below(100)
+      if roll < percent_left { card.side = :left }
+      if roll >= 100 - percent_right { card.side = :right }
+    }
+
+    calls.push(:append(batch))
+    height: Length? = if rng.chance(0.6) { random_height(edit rng) } else { none }
+    calls.push(:change(rng.below(6 * turn), height))
   }
 
   expect_same_as_model(Rules { columns, gap: each(0, 1), max_distance }, calls)

@@ -18,6 +18,10 @@ import ./grid { Grid }
 // isn't less. More would pack hardly any tighter, and would have a loader fetch that many more.
 const most_past_shortest = 12
 
+// How many cards in a row may keep to a side that leaves out a stranded column. With no limit, a
+// feed whose cards all ask for the left would never stop a loader.
+const most_passes = 12
+
 // From 1 to 2^24 pixels. `Length.of(n)` is none for any other number.
 pub type Length = grid.Length
 
@@ -63,6 +67,9 @@ pub type Layout {
 
   // A card takes up its own rows and the gap below it.
   columns: List<Column>,
+
+  // How many of the latest cards, in a row, kept to a side that left out a stranded column.
+  passes: Size = 0,
 
   // Each card's position, in the order that the cards were appended. Its index is its number, so
   // a removed card stays in this list, with the last position that it had.
@@ -279,6 +286,7 @@ fn Layout.add(edit self, card: Card) {
 
   spec before = self
   rank = @rank_of(position)
+  @passes = if @passes < most_passes and @would_pass_stranded(card) { @passes + 1 } else { 0 }
   occupy_all(edit @columns, position.column, position.span, position.y, bottom)
   @reading_order.insert(rank, @positions.size)
   @positions.push(position)
@@ -322,7 +330,22 @@ fn Layout.starts_for(self, span: Int, side: Side?) -> (Int, Int) {
   }
 }
 
-// Returns the highest place for a card, on its side if it has one. Of several that are equally
+// Returns the side that the next card gets. It's the one that it asks for, unless a stranded column
+// has waited too long.
+fn Layout.side_for(self, card: Card) -> Side? {
+  if @passes >= most_passes and @would_pass_stranded(card) { none } else { card.side }
+}
+
+// Returns whether a card asks for a side that leaves out a stranded column.
+fn Layout.would_pass_stranded(self, card: Card) -> Bool {
+  if card.side is none { return false }
+  stranded = @stranded_column() else return false
+  span = min(card.span, @grid.column_count)
+  (column, _) = @starts_for(span, card.side)
+  not (column <= stranded < column + span)
+}
+
+// Returns the highest place for a card, on its side if it gets one. Of several that are equally
 // high, it's the leftmost one that covers a stranded column, or else just the leftmost.
 fn Layout.position_for(self, card: Card) -> Position {
   claim result.is_on(@grid) and result.is_sized_for(card, @grid)
@@ -339,7 +362,7 @@ fn Layout.position_for(self, card: Card) -> Position {
   span = min(card.span, @grid.column_count)
   rows = card.height + @grid.gap
   stranded = @stranded_column()
-  (first, last) = @starts_for(span, card.side)
+  (first, last) = @starts_for(span, @side_for(card))
   var column = first, y = @highest_y(first, span, rows)
   for other in first + 1..last + 1 {
     invariant every tried in 0..other {

@@ -1,5 +1,5 @@
 // Compares the package with a slow model that tries every pixel row of every column. The model
-// remembers nothing but the cards that it has placed, and calls none of the package's code.
+// remembers only the cards that it has placed and one count, and calls none of the package's code.
 
 import masonry { Card, Layout, Length, Options, Side }
 import random
@@ -34,12 +34,18 @@ fn cards_read_after(placed: [Spot], y: Int, column: Int) -> Int {
   placed.count(other => (y, column) <= (other.y, other.column))
 }
 
-fn next_spot(rules: Rules, placed: [Spot], card: Card) -> Spot {
+// `passes` counts the cards in a row that have kept to a side that left out a stranded column.
+fn next_spot(rules: Rules, placed: [Spot], card: Card, edit passes: Int) -> Spot {
   span = min(card.span, rules.columns)
   ends = List.filled_by(rules.columns, column => column_end(placed, column))
   shortest = ends.find_min_by(end => end) else panic("there's a column")
   next_y = if ends[shortest] == 0 { 0 } else { ends[shortest] + rules.gap }
   is_stranded = cards_read_after(placed, next_y, shortest) > min(rules.max_distance, 12)
+
+  columns_from_edge = if card.side == :left { shortest } else { rules.columns - 1 - shortest }
+  is_pass = card.side is not none and is_stranded and columns_from_edge >= span
+  side = if is_pass and passes == 12 { none } else { card.side }
+  passes = if is_pass and side is not none { passes + 1 } else { 0 }
 
   var y = 0
   loop {
@@ -50,8 +56,7 @@ fn next_spot(rules: Rules, placed: [Spot], card: Card) -> Spot {
       height: card.height,
     })
 
-    allowed =
-      row.filter(spot => is_on_side(rules, spot, card.side) and is_allowed(rules, placed, spot))
+    allowed = row.filter(spot => is_on_side(rules, spot, side) and is_allowed(rules, placed, spot))
     if is_stranded and allowed.first_where(spot => spot.covers(shortest)) is some(spot) {
       return spot
     }
@@ -135,7 +140,7 @@ fn make_change(edit layout: Layout, number: Int, height: Length?) -> List<Int> {
 // Checks the layout after each call. A second one gets the cards between changes in one batch, and
 // has each new height undone and then given again, and it has to end up the same.
 fn expect_same_as_model(rules: Rules, calls: [Call]) {
-  var layout = Layout.new(rules.options()), shown = Spots(), count = 0
+  var layout = Layout.new(rules.options()), shown = Spots(), count = 0, passes = 0
   var other = Layout.new(rules.options()), waiting = List<Card>()
   for call in calls {
     match call {
@@ -143,7 +148,7 @@ fn expect_same_as_model(rules: Rules, calls: [Call]) {
         layout.append(batch)
         waiting.extend(batch)
         for card in batch {
-          shown[count] = next_spot(rules, shown.values(), card)
+          shown[count] = next_spot(rules, shown.values(), card, edit passes)
           count += 1
         }
       }

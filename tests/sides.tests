@@ -1,6 +1,6 @@
 // Asks for a side, as a caller would.
 
-import masonry { Card, Layout, Length, Options }
+import masonry { Card, Layout, Length, Options, Side }
 
 // Returns a layout that has three columns, unless it's given another width.
 fn laid_out(cards: [Card], width: Length = 320, max_distance: Size = 12) -> Layout {
@@ -71,4 +71,59 @@ test "the pixels that are left over stay to the right of a card on the right" {
 test "a card doesn't reserve its side, either above it or below" {
   layout = laid_out([plain(200), plain(300), right(50, span: 2), plain(100), plain(40, span: 3)])
   expect places(layout)[2..] == [(1, 310), (2, 0), (0, 370)]
+}
+
+// Returns the numbers of the cards that aren't in this column.
+fn numbers_outside(layout: Layout, column: Int) -> List<Int> {
+  List
+    .filled_by(layout.positions.size, number => number)
+    .filter(number => layout.positions[number].column != column)
+}
+
+test "a side gives way for one card, after 12 in a row have left out a stranded column" {
+  // Cards 1 to 13 lie past the top of the second column, so it's stranded from card 14 on.
+  layout = laid_out(List.filled(60, left(100)))
+  expect numbers_outside(layout, 0) == [26, 39, 52]
+  expect [26, 39, 52].map(number => places(layout)[number]) == [(1, 0), (2, 0), (1, 110)]
+
+  // With a distance of 0, the first column is stranded from card 1 on.
+  expect numbers_outside(laid_out(List.filled(30, right(100)), max_distance: 0), 2) == [13, 26]
+}
+
+test "no side gives way while one card in 13 has none" {
+  var layout = laid_out([], max_distance: each(0, 12))
+  for _ in 0..20 { layout.append(List.filled(12, right(100)) + [plain(1)]) }
+  expect numbers_outside(layout, 2) == List.filled_by(20, round => 13 * round + 12)
+}
+
+test "no side gives way while the sides keep every column growing" {
+  var layout = laid_out([], max_distance: each(0, 12))
+  for _ in 0..100 { layout.append([left(100, span: 2), right(10)]) }
+  for number, p in layout.positions { expect p.column == number % 2 * 2 }
+}
+
+test "a change neither hastens nor delays the card whose side gives way" {
+  var layout = laid_out(List.filled(20, left(100)))
+  _ = layout.set_height(3, 500)
+  _ = layout.remove(19)
+  layout.append(List.filled(10, left(100)))
+  expect numbers_outside(layout, 0) == [26]
+}
+
+type Few = Int where 1 <= it <= 8
+type Kinds = List<(Few, Few, Side?)> where 1 <= it.size <= 4
+
+test "a loader stops, whatever sides the cards ask for" (
+  columns: Few,
+  max_distance: Size,
+  kinds: Kinds,
+) {
+  var layout = laid_out([], columns * 110 - 10, max_distance)
+  batch = kinds.map(((tens, span, side)) => Card { height: 10 * tens, span, side })
+
+  // A column needs 10 cards at most, once 13 lie past it, and one card in 13 is free to go there.
+  while layout.shortest_column_end() < 190 {
+    expect layout.positions.size < 13 * (10 * columns + 13)
+    layout.append(batch)
+  }
 }

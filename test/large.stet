@@ -1,7 +1,7 @@
 // Lays out and changes a million cards and the most extreme sizes, checks the results, and prints
 // the times.
 
-import masonry { Card, Layout, Options }
+import masonry { Card, Layout, Options, Side }
 import random
 
 const max_length = 1 << 24
@@ -14,6 +14,12 @@ fn feed(count: Size) -> List<Card> {
     cards.push(Card { height: 60 + rng.below(340), span: if rng.chance(0.2) { 2 } else { 1 } })
   }
 
+  cards
+}
+
+// Has every so many cards ask for a side.
+fn with_sides(take cards: List<Card>, side: Side, one_in: Size) -> List<Card> {
+  for number in 0..cards.size by one_in { cards[number].side = side }
   cards
 }
 
@@ -93,6 +99,16 @@ fn main() {
   // With no wide cards to tie the columns together, one slides past much of the reading order.
   var (narrow, _) = run("no wide cards", screen, List.filled(1_000_000, Card { height: 100 }))
   change_the_top(edit narrow, screen.gap)
+
+  (sided, _) = run("a tenth on the right", screen, with_sides(feed(1_000_000), :right, 10))
+  for number in 0..sided.positions.size by 10 {
+    p = sided.positions[number]
+    if p.x + p.width != sided.card_width(5) { fail Broken { reason: "card {number} is adrift" } }
+  }
+
+  // One side runs far ahead here, so the other cards are read ahead of much of the feed.
+  _ = run("half on the left", screen, with_sides(feed(100_000), :left, 2))
+  _ = run("all on the left", screen, with_sides(feed(100_000), :left, 1))
 
   _ = run("any distance", Options { ..screen, max_distance: 1_000_000 }, feed(50_000))
 

@@ -109,9 +109,13 @@ pub type Layout {
   // The columns know exactly which rows the cards have left free, and where those cards end.
   claim records(@columns, @shown(), @grid.gap)
 
+  // The count of passes starts again when it reaches its limit.
+  claim @passes <= most_passes
+
 pub fn Layout.new(options: Options) -> Layout {
   claim never panics
   claim result.positions.is_empty() and result.max_distance == options.max_distance
+  claim result.passes == 0
   claim result.grid == Grid.new(options.width, options.min_column_width, options.gap)
 
   grid = Grid.new(options.width, options.min_column_width, options.gap)
@@ -162,12 +166,19 @@ pub fn Layout.append(edit self, cards: [Card]) {
     @shows(number) == ((old self).shows(number) or number >= old @positions.size)
   }
 
-  // Each took a place that the rules allowed at its turn, and they allowed none that's higher. Of
-  // equally high places, it took the leftmost, unless another covered a stranded column.
+  // Each took a place on its side that the rules allowed at its turn, and they allowed none there
+  // that's higher. Of equally high places, it took the leftmost, unless another covered a stranded
+  // column.
   claim every i in 0..cards.size {
     (old self).after_each(cards[..i]) is some(before)
-      and before.scene().is_highest_allowed(@positions[old @positions.size + i])
-      and before.scene().wins_ties(@positions[old @positions.size + i])
+      and before.scene().places(cards[i], @positions[old @positions.size + i])
+  }
+
+  // The count that decides when a side gives way is kept by the rules too.
+  claim every i in 0..cards.size {
+    (old self).after_each(cards[..i]) is some(before)
+      and (old self).after_each(cards[..i + 1]) is some(after)
+      and after.passes == before.scene().passes_after(cards[i])
   }
 
   // One that went in above an earlier card isn't read too far ahead of its turn.
@@ -267,8 +278,8 @@ fn Layout.without_gap(self, end: Int) -> Int {
 fn Layout.add(edit self, card: Card) {
   claim @positions.size == old @positions.size + 1
   claim @positions[old @positions.size].is_sized_for(card, @grid)
-  claim (old self).scene().is_highest_allowed(@positions[old @positions.size])
-  claim (old self).scene().wins_ties(@positions[old @positions.size])
+  claim (old self).scene().places(card, @positions[old @positions.size])
+  claim @passes == (old self).scene().passes_after(card)
   claim @reading_order.size == old @reading_order.size + 1
   claim every number in 0..@positions.size {
     @shows(number) == ((old self).shows(number) or number == old @positions.size)
@@ -282,7 +293,7 @@ fn Layout.add(edit self, card: Card) {
 
   position = @position_for(card)
   bottom = position.y.checked_add(card.height + @grid.gap) else too_tall()
-  proof follows_the_rules(self, position)
+  proof follows_the_rules(self, position, @scene().side_for(card))
 
   spec before = self
   rank = @rank_of(position)
@@ -333,11 +344,16 @@ fn Layout.starts_for(self, span: Int, side: Side?) -> (Int, Int) {
 // Returns the side that the next card gets. It's the one that it asks for, unless a stranded column
 // has waited too long.
 fn Layout.side_for(self, card: Card) -> Side? {
+  claim result == @scene().side_for(card)
+
   if @passes >= most_passes and @would_pass_stranded(card) { none } else { card.side }
 }
 
 // Returns whether a card asks for a side that leaves out a stranded column.
 fn Layout.would_pass_stranded(self, card: Card) -> Bool {
+  claim result == @scene().is_pass(card)
+
+  proof strands_the_same_column(self, @stranded_column())
   if card.side is none { return false }
   stranded = @stranded_column() else return false
   span = min(card.span, @grid.column_count)
@@ -348,16 +364,21 @@ fn Layout.would_pass_stranded(self, card: Card) -> Bool {
 // Returns the highest place for a card, on its side if it gets one. Of several that are equally
 // high, it's the leftmost one that covers a stranded column, or else just the leftmost.
 fn Layout.position_for(self, card: Card) -> Position {
+  spec side = @scene().side_for(card)
+
   claim result.is_on(@grid) and result.is_sized_for(card, @grid)
+  claim is_on_side(result.column, result.span, side, @grid)
   claim @accepts(result.column, result.span, result.y, card.height + @grid.gap)
   claim every column: Int, y: Int {
-    if y < result.y {
+    if y < result.y and is_on_side(column, result.span, side, @grid) {
       not @accepts(column, result.span, y, card.height + @grid.gap)
     }
   }
 
   claim result.y <= tallest_end(@columns)
-  claim if result.y + card.height + @grid.gap <= Int.max_value() { @scene().wins_ties(result) }
+  claim if result.y + card.height + @grid.gap <= Int.max_value() {
+    @scene().wins_ties(result, side)
+  }
 
   span = min(card.span, @grid.column_count)
   rows = card.height + @grid.gap
@@ -365,17 +386,17 @@ fn Layout.position_for(self, card: Card) -> Position {
   (first, last) = @starts_for(span, @side_for(card))
   var column = first, y = @highest_y(first, span, rows)
   for other in first + 1..last + 1 {
-    invariant every tried in 0..other {
+    invariant every tried in first..other {
       every higher in 0..y { not @accepts(tried, span, higher, rows) }
     }
 
     // Of the places so far that are this high, `column` is the one that wins the tie.
-    invariant every tried in 0..other {
+    invariant every tried in first..other {
       if @accepts(tried, span, y, rows) { is_preferred(column, tried, span, stranded) }
     }
 
     // The best place so far is one where the card may go.
-    invariant 0 <= column <= @grid.column_count - span and @accepts(column, span, y, rows)
+    invariant first <= column <= last and @accepts(column, span, y, rows)
     invariant column < other and y <= tallest_end(@columns)
 
     other_y = @highest_y(other, span, rows)
@@ -385,8 +406,8 @@ fn Layout.position_for(self, card: Card) -> Position {
 
   x = @grid.left_of(column)
   position = Position { x, y, width: @grid.width_of(span), height: card.height, column, span }
-  prove if y + rows <= Int.max_value() { @scene().wins_ties(position) } by {
-    breaks_ties(self, position, stranded)
+  prove if y + rows <= Int.max_value() { @scene().wins_ties(position, side) } by {
+    breaks_ties(self, position, side, stranded)
   }
 
   position

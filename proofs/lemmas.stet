@@ -4,13 +4,16 @@
 part of masonry
 
 // A place that the columns accept is clear of every card, and in a hole only if it's near its turn.
-proof fn follows_the_rules(layout: Layout, new: Position) {
+proof fn follows_the_rules(layout: Layout, new: Position, side: Side?) {
   spec rows = new.height + layout.grid.gap
 
   require new.is_on(layout.grid), new.y + rows <= Int.max_value()
   require layout.accepts(new.column, new.span, new.y, rows)
+  require is_on_side(new.column, new.span, side, layout.grid)
   require every column: Int, y: Int {
-    if y < new.y { not layout.accepts(column, new.span, y, rows) }
+    if y < new.y and is_on_side(column, new.span, side, layout.grid) {
+      not layout.accepts(column, new.span, y, rows)
+    }
   }
 
   claim every p in layout.shown() { p.is_apart_from(new, layout.grid.gap) }
@@ -18,7 +21,7 @@ proof fn follows_the_rules(layout: Layout, new: Position) {
     if p.is_below(new) { layout.is_near_turn(new.column, new.y, layout.max_distance) }
   }
 
-  claim layout.scene().is_highest_allowed(new)
+  claim layout.scene().is_highest_allowed(new, side)
 
   prove every column: Int, y: Int {
     if y <= new.y {
@@ -66,36 +69,47 @@ proof fn near_turn_counts_cards(layout: Layout, column: Int, y: Int, distance: S
   }
 }
 
-// The place that the search prefers is the one that the rules prefer.
-proof fn breaks_ties(layout: Layout, new: Position, stranded: Int?) {
-  spec rows = new.height + layout.grid.gap
-
-  require new.is_on(layout.grid), new.y + rows <= Int.max_value()
+// The column that the columns show to be stranded is the one that the cards do.
+proof fn strands_the_same_column(layout: Layout, stranded: Int?) {
   require every c: Int { layout.is_stranded(c) == (stranded == c) }
-  require every other in 0..layout.grid.column_count - new.span + 1 {
-    if layout.accepts(other, new.span, new.y, rows) {
-      is_preferred(new.column, other, new.span, stranded)
-    }
-  }
-
-  claim layout.scene().wins_ties(new)
+  claim every c in 0..layout.columns.size { layout.scene().is_stranded(c) == (stranded == c) }
+  claim if stranded is some(at) { layout.scene().is_stranded(at) }
 
   scene = layout.scene()
   distance = min(layout.max_distance, most_past_shortest)
+  prove if stranded is some(at) { layout.is_stranded(at) }
   prove every c in 0..layout.columns.size { scene.end_of(c) == layout.columns[c].end }
   prove every c in 0..layout.columns.size { scene.is_stranded(c) == (stranded == c) } by {
     near_turn_counts_cards(layout, c, layout.columns[c].end, distance)
     prove scene.is_stranded(c) == layout.is_stranded(c)
   }
+}
 
-  prove if stranded is some(at) { scene.is_stranded(at) }
+// The place that the search prefers is the one that the rules prefer.
+proof fn breaks_ties(layout: Layout, new: Position, side: Side?, stranded: Int?) {
+  spec rows = new.height + layout.grid.gap
+
+  require new.is_on(layout.grid), new.y + rows <= Int.max_value()
+  require every c: Int { layout.is_stranded(c) == (stranded == c) }
+  require every other in 0..layout.grid.column_count - new.span + 1 {
+    if is_on_side(other, new.span, side, layout.grid)
+        and layout.accepts(other, new.span, new.y, rows) {
+      is_preferred(new.column, other, new.span, stranded)
+    }
+  }
+
+  claim layout.scene().wins_ties(new, side)
+
+  scene = layout.scene()
+  strands_the_same_column(layout, stranded)
   prove every other in 0..layout.columns.size {
     scene.covers_stranded(other, new.span)
       == (stranded is some(at) and other <= at < other + new.span)
   }
 
   prove every other in 0..layout.columns.size {
-    if scene.allows(other, new.span, new.y, new.height) {
+    if is_on_side(other, new.span, side, layout.grid)
+        and scene.allows(other, new.span, new.y, new.height) {
       is_preferred(new.column, other, new.span, stranded)
     }
   } by {

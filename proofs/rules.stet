@@ -1,13 +1,15 @@
 // The rules for where a card goes and how it slides. They go only by the cards that are shown, in
-// any order, and know nothing of the columns that the code keeps. Nothing here runs.
+// any order, and one count. They know nothing of the columns that the code keeps. Nothing here
+// runs.
 
 part of masonry
 
-// What's on show when a card's turn comes.
-spec data Scene { cards: [Position], grid: Grid, max_distance: Int }
+// What's on show when a card's turn comes, and how many cards in a row have just kept to a side
+// that left out a stranded column.
+spec data Scene { cards: [Position], grid: Grid, max_distance: Int, passes: Int }
 
 spec fn Layout.scene(self) -> Scene {
-  Scene { cards: @shown(), grid: @grid, max_distance: @max_distance }
+  Scene { cards: @shown(), grid: @grid, max_distance: @max_distance, passes: @passes }
 }
 
 // Whether a new card at this place would be read ahead of at most `distance` of the cards.
@@ -30,12 +32,26 @@ spec fn Scene.allows(self, column: Int, span: Int, y: Int, height: Int) -> Bool 
     and (not is_in_hole or @is_near_turn(column, y, @max_distance))
 }
 
-spec fn Scene.is_highest_allowed(self, p: Position) -> Bool {
+// Whether `span` columns, starting at this one, are on a side. With no side, any columns will do.
+spec fn is_on_side(column: Int, span: Int, side: Side?, grid: Grid) -> Bool {
+  match side {
+    none => true
+    some(:left) => column == 0
+    some(:right) => column + span == grid.column_count
+  }
+}
+
+// Whether the rules allow a card this place on its side, and no higher one there.
+spec fn Scene.is_highest_allowed(self, p: Position, side: Side?) -> Bool {
   opaque
 
-  @allows(p.column, p.span, p.y, p.height) and every column: Int, y: Int {
-    if y < p.y { not @allows(column, p.span, y, p.height) }
-  }
+  @allows(p.column, p.span, p.y, p.height)
+    and is_on_side(p.column, p.span, side, @grid)
+    and every column: Int, y: Int {
+      if y < p.y and is_on_side(column, p.span, side, @grid) {
+        not @allows(column, p.span, y, p.height)
+      }
+    }
 }
 
 // The y at which a card would go at the end of a column, which is a gap below its lowest card.
@@ -66,17 +82,44 @@ spec fn Scene.covers_stranded(self, column: Int, span: Int) -> Bool {
   any c in column..column + span { @is_stranded(c) }
 }
 
-// Whether a card took the leftmost of the equally high places that cover a stranded column, or the
-// leftmost of them all if none does.
-spec fn Scene.wins_ties(self, p: Position) -> Bool {
+// Whether a card asks for a side, and a column that it wouldn't reach from there is stranded.
+spec fn Scene.is_pass(self, card: Card) -> Bool {
+  opaque
+
+  any c in 0..@grid.column_count {
+    @is_stranded(c) and match card.side {
+      none => false
+      some(:left) => c >= card.span
+      some(:right) => c < @grid.column_count - card.span
+    }
+  }
+}
+
+// A card gets the side that it asks for, unless that would be the 13th pass in a row.
+spec fn Scene.side_for(self, card: Card) -> Side? {
+  if @is_pass(card) and @passes == 12 { none } else { card.side }
+}
+
+spec fn Scene.passes_after(self, card: Card) -> Int {
+  if @is_pass(card) and @side_for(card) is not none { @passes + 1 } else { 0 }
+}
+
+// Whether a card took the leftmost of the equally high places on its side that cover a stranded
+// column, or the leftmost of them all if none does.
+spec fn Scene.wins_ties(self, p: Position, side: Side?) -> Bool {
   opaque
 
   covers = @covers_stranded(p.column, p.span)
   every other in 0..@grid.column_count {
-    if @allows(other, p.span, p.y, p.height) {
+    if is_on_side(other, p.span, side, @grid) and @allows(other, p.span, p.y, p.height) {
       if covers == @covers_stranded(other, p.span) { p.column <= other } else { covers }
     }
   }
+}
+
+// Whether a card got the one place that the rules leave it.
+spec fn Scene.places(self, card: Card, p: Position) -> Bool {
+  @is_highest_allowed(p, @side_for(card)) and @wins_ties(p, @side_for(card))
 }
 
 // The y that's a gap below the lowest bottom of the cards above this one in its columns, or 0 if
@@ -104,6 +147,7 @@ spec fn Layout.slack_of(self, number: Int) -> Int {
 // Whether this is `before` after one card was given a height, or was removed if that's none.
 spec fn Layout.is_changed_from(self, before: Layout, target: Int, height: Length?) -> Bool {
   @positions.size == before.positions.size
+    and @passes == before.passes
     and every number, was in before.positions {
       now = @positions[number]
       now.is_in_line_with(was)

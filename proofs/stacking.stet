@@ -220,6 +220,7 @@ proof fn slides_by_the_rules(
   spec stacked = cards_at(after.positions, stack)
 
   require 0 <= rank < before.reading_order.size, after.grid == before.grid
+  require after.passes == before.passes
   require after.positions.size == before.positions.size, are_numbers_in(stack, after.positions)
   require stack.size == before.reading_order.size - skipped
   require every r in 0..stack.size {

@@ -72,7 +72,8 @@ proof fn same_slacks_are_same_tops(a: Layout, b: Layout, count: Int) {
 
 // The reading order and the columns follow from the cards that are shown.
 proof fn same_cards_are_same_layout(a: Layout, b: Layout) {
-  require a.grid == b.grid, a.max_distance == b.max_distance, a.positions == b.positions
+  require a.grid == b.grid, a.max_distance == b.max_distance, a.passes == b.passes
+  require a.positions == b.positions
   require every number in 0..a.positions.size { a.shows(number) == b.shows(number) }
   claim identical(a, b)
 

@@ -181,6 +181,16 @@ pub fn Layout.append(edit self, cards: [Card]) {
       and after.passes == before.scene().passes_after(cards[i])
   }
 
+  // A card only misses the edge that it asked for if the 12 before it were all at theirs. Those
+  // from earlier batches are counted in `passes`.
+  claim every i, card in cards {
+    first = old @positions.size
+    if card.side is not none and not @positions[first + i].is_at_edge_for(card, @grid) {
+      old @passes + i >= 12
+        and every j in max(i - 12, 0)..i { @positions[first + j].is_at_edge_for(cards[j], @grid) }
+    }
+  }
+
   // One that went in above an earlier card isn't read too far ahead of its turn.
   claim @are_near_their_turns(old @positions.size)
 
@@ -193,6 +203,10 @@ pub fn Layout.append(edit self, cards: [Card]) {
   for at, card in cards {
     invariant identical(some(self), (old self).after_each(cards[..at]))
     invariant tallest_end(@columns) <= tallest_end(old @columns) + at * most_rows
+    invariant @passes <= old @passes + at
+    invariant every j in max(at - @passes, 0)..at {
+      @positions[old @positions.size + j].is_at_edge_for(cards[j], @grid)
+    }
 
     @add(card)
   }
@@ -280,6 +294,14 @@ fn Layout.add(edit self, card: Card) {
   claim @positions[old @positions.size].is_sized_for(card, @grid)
   claim (old self).scene().places(card, @positions[old @positions.size])
   claim @passes == (old self).scene().passes_after(card)
+
+  // A card adds to the count only if it's at its edge, and misses that only if the count is full.
+  claim if @positions[old @positions.size].is_at_edge_for(card, @grid) {
+    @passes <= old @passes + 1
+  } else {
+    @passes == 0 and (card.side is none or old @passes == most_passes)
+  }
+
   claim @reading_order.size == old @reading_order.size + 1
   claim every number in 0..@positions.size {
     @shows(number) == ((old self).shows(number) or number == old @positions.size)

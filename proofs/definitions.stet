@@ -131,6 +131,15 @@ spec fn Position.is_sized_for(self, card: Card, grid: Grid) -> Bool {
   @height == card.height and @span == min(card.span, grid.column_count)
 }
 
+// Whether a card asked for a side, and its pixels reach that edge of the columns.
+spec fn Position.is_at_edge_for(self, card: Card, grid: Grid) -> Bool {
+  match card.side {
+    none => false
+    some(:left) => @x == 0
+    some(:right) => @x + @width == grid.column_count * (grid.column_width + grid.gap) - grid.gap
+  }
+}
+
 // Whether a card that went here next would be within this distance of its turn, going by the
 // recorded reading order.
 spec fn Layout.is_near_turn(self, column: Int, y: Int, distance: Size) -> Bool {

@@ -77,7 +77,7 @@ proof fn strands_the_same_column(layout: Layout, stranded: Int?) {
 
   scene = layout.scene()
   distance = min(layout.max_distance, most_past_shortest)
-  prove if stranded is some(at) { layout.is_stranded(at) }
+  if stranded is some(at) { prove layout.is_stranded(at) }
   prove every c in 0..layout.columns.size { scene.end_of(c) == layout.columns[c].end }
   prove every c in 0..layout.columns.size { scene.is_stranded(c) == (stranded == c) } by {
     near_turn_counts_cards(layout, c, layout.columns[c].end, distance)

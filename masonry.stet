@@ -375,7 +375,7 @@ fn Layout.side_for(self, card: Card) -> Side? {
 fn Layout.would_pass_stranded(self, card: Card) -> Bool {
   claim result == @scene().is_pass(card)
 
-  proof strands_the_same_column(self, @stranded_column())
+  proof strands_the_same_column(self)
   if card.side is none { return false }
   stranded = @stranded_column() else return false
   span = min(card.span, @grid.column_count)

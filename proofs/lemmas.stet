@@ -69,19 +69,15 @@ proof fn near_turn_counts_cards(layout: Layout, column: Int, y: Int, distance: S
   }
 }
 
-// The column that the columns show to be stranded is the one that the cards do.
-proof fn strands_the_same_column(layout: Layout, stranded: Int?) {
-  require every c: Int { layout.is_stranded(c) == (stranded == c) }
-  claim every c in 0..layout.columns.size { layout.scene().is_stranded(c) == (stranded == c) }
-  claim if stranded is some(at) { layout.scene().is_stranded(at) }
+// The columns and the cards agree on which column is stranded.
+proof fn strands_the_same_column(layout: Layout) {
+  claim every c in 0..layout.columns.size { layout.scene().is_stranded(c) == layout.is_stranded(c) }
 
   scene = layout.scene()
   distance = min(layout.max_distance, most_past_shortest)
-  if stranded is some(at) { prove layout.is_stranded(at) }
   prove every c in 0..layout.columns.size { scene.end_of(c) == layout.columns[c].end }
-  prove every c in 0..layout.columns.size { scene.is_stranded(c) == (stranded == c) } by {
+  prove every c in 0..layout.columns.size { scene.is_stranded(c) == layout.is_stranded(c) } by {
     near_turn_counts_cards(layout, c, layout.columns[c].end, distance)
-    prove scene.is_stranded(c) == layout.is_stranded(c)
   }
 }
 
@@ -91,6 +87,7 @@ proof fn breaks_ties(layout: Layout, new: Position, side: Side?, stranded: Int?)
 
   require new.is_on(layout.grid), new.y + rows <= Int.max_value()
   require every c: Int { layout.is_stranded(c) == (stranded == c) }
+  require if stranded is some(at) { 0 <= at < layout.columns.size }
   require every other in 0..layout.grid.column_count - new.span + 1 {
     if is_on_side(other, new.span, side, layout.grid)
         and layout.accepts(other, new.span, new.y, rows) {
@@ -101,7 +98,8 @@ proof fn breaks_ties(layout: Layout, new: Position, side: Side?, stranded: Int?)
   claim layout.scene().wins_ties(new, side)
 
   scene = layout.scene()
-  strands_the_same_column(layout, stranded)
+  strands_the_same_column(layout)
+  prove if stranded is some(at) { scene.is_stranded(at) }
   prove every other in 0..layout.columns.size {
     scene.covers_stranded(other, new.span)
       == (stranded is some(at) and other <= at < other + new.span)

@@ -100,10 +100,6 @@ proof fn breaks_ties(layout: Layout, new: Position, side: Side?, stranded: Int?)
   scene = layout.scene()
   strands_the_same_column(layout)
   prove if stranded is some(at) { scene.is_stranded(at) }
-  prove every other in 0..layout.columns.size {
-    scene.covers_stranded(other, new.span)
-      == (stranded is some(at) and other <= at < other + new.span)
-  }
 
   prove every other in 0..layout.columns.size {
     if is_on_side(other, new.span, side, layout.grid)

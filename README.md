@@ -2,8 +2,8 @@
 
 Steady masonry columns for an endless feed. It drops cards of differing heights into columns, fills
 the holes that wide cards leave, and appends new batches without moving what's already shown. A card
-can later change its height or be removed, and the others only slide up or down. It only works out
-the positions, and the drawing is yours.
+can keep to the left or the right side. It can later change its height or be removed, and the others
+only slide up or down. The package only works out the positions, and the drawing is yours.
 
 Add it to a Stet program with `stet add PATH_TO_THIS_FOLDER feed/masonry`.
 
@@ -20,6 +20,9 @@ fn main() {
   measured = layout.card_width(1) * 3 / 4
   height = Length.of(measured) else fail BadHeight { height: measured }
   layout.append([Card { height }])
+
+  // A sponsored card keeps to the right. With no side, it would go on the left.
+  layout.append([Card { height: 80, side: :right }])
 
   for index in layout.reading_order {
     p = layout.positions[index]
@@ -43,6 +46,7 @@ card 0: 200 x 300 at (0, 0)
 card 1: 200 x 100 at (210, 0)
 card 3: 200 x 150 at (210, 110)
 card 2: 410 x 150 at (0, 310)
+card 4: 200 x 80 at (210, 470)
 the shortest column ends at 460
 card 3 slides to 0
 0 more cards move
@@ -56,7 +60,7 @@ demo/main.stet loads a feed until it fills a screen, and draws it. Build it with
 | Call | What it does |
 |-|-|
 | `Layout.new(options)` | Makes an empty layout, with as many equal columns as fit. |
-| `append(cards)` | Places a batch. Each `Card` has a `height`, and a `span` of 1 unless you say otherwise. |
+| `append(cards)` | Places a batch. Each `Card` has a `height`, and a `span` of 1 and no `side` unless you say otherwise. |
 | `set_height(number, height)` | Gives a card a new height. Returns the numbers of the cards whose top moved, in ascending order. The card itself keeps its top, so redraw it as well. |
 | `remove(number)` | Removes a card. Returns the cards that moved, in the same way. |
 | `is_removed(number)` | Whether a card was removed. It's false for a number that was never given out. |
@@ -87,8 +91,29 @@ demo/main.stet loads a feed until it fills a screen, and draws it. Build it with
 
 A million cards in five columns take about half a second. A card's cost grows with the number of
 columns times its span, with the holes within `max_distance` of it, and with the cards that it's read
-ahead of. So the feed's length hardly matters unless `max_distance` is as large as the feed. Then
-every old hole is searched, and 100,000 cards take a quarter of a second, but a million about 20 s.
+ahead of. So the feed's length hardly matters unless one side runs ahead, as described below, or
+`max_distance` is as large as the feed. In that last case every old hole is searched, and 100,000
+cards take a quarter of a second, but a million about 20 s.
+
+## Keeping to a side
+
+Give a card `side: :left` to start it in the first column, or `side: :right` to end it in the last.
+It goes as high as it can in those columns, even if there's a higher place elsewhere. So it fills a
+hole there if it fits and is within `max_distance`, and otherwise goes at their end. Its size is what
+it would be with no side, and any pixels that are left over stay to its right. Once placed, it's like
+any other card, and doesn't reserve its side. A pattern that takes a `Card` apart has to name `side`
+or end with `..`.
+
+**A side gives way rather than stop a loader.** If every card asked for the left, the other columns
+would never grow. So once 12 cards in a row have kept to a side that leaves out a *stranded* column,
+which is the shortest one when it's far behind (see NOTES.md), the next that would is placed as if it
+had no side. In three columns of equal cards that all ask for the left, that's cards 26, 39, 52 and
+so on. It never happens while at least one card in every 13 has no side.
+
+If more cards ask for a side than its column's share, that column runs ever further ahead, and the
+other cards cost more, since they're read ahead of much of the feed. In five columns with half of
+the cards on the left, 100,000 take 0.2 s, but a million about 20 s. With a tenth on the right, a
+million take no longer than with none.
 
 ## Changing and removing cards
 
@@ -117,12 +142,17 @@ After any mix of appends, height changes and removals:
 For every batch, whatever came before it:
 - Appending moves no earlier card.
 - Each new card gets its height and its span, at the width that `card_width` gave before it was
-  appended. That width is the same whatever has been placed, even if nothing has.
+  appended, whatever side it asks for. That width is the same whatever has been placed, even if
+  nothing has.
 - However cards are divided into batches, the layout is the same as if they came at once, down to
   the holes that it remembers.
 - A card that fills a hole is placed ahead of at most `max_distance` earlier cards in the reading
   order. Removed cards don't count.
-- Each card is placed as high as those rules allow, among the cards as they then stand.
+- A card on the left starts in the first column, and one on the right ends in the last, unless its
+  side gives way. That happens just when NOTES.md says, and so only if the 12 cards before it all
+  asked for a side and got it.
+- Each card is placed as high as those rules allow, among the cards as they then stand. For one that
+  keeps to a side, that's in the columns of that side.
 - Of several equally high places, it takes the one that NOTES.md describes, which is usually the
   leftmost. So the rules leave each card exactly one place.
 
@@ -133,6 +163,7 @@ For every change:
   or removed, and none is renumbered.
 - No card moves sideways, or past another in its column.
 - Every remaining card is exactly as far below its resting place as it was.
+- It leaves alone the count of cards that decides when a side gives way.
 - It returns exactly the cards whose top moved, in ascending order.
 - Changing a height and then changing it back restores the layout, down to the holes that it
   remembers. So later cards land where they would have.
@@ -141,7 +172,7 @@ Appends and changes always end, and no index or sum goes out of range. No call p
 layout's first 2^37 cards and changes.
 
 The rules for where a card goes and how it slides are written out in proofs/rules.stet, from the
-cards alone.
+cards and that count alone.
 
 ### Where the proofs stop
 
@@ -157,12 +188,13 @@ cards alone.
 
 ## What's only tested
 
-- The defaults of `gap`, `max_distance` and `span`, and the limits on lengths.
+- The defaults of `gap`, `max_distance`, `span` and `side`, and the limits on lengths.
 - Which of the two refusals a change gets.
 - The example above. test/readme.sh runs it in a new program, and compares what it prints.
 - That the shortest column keeps growing, so that a loader stops. The tests let it fall behind the
   tallest by 12 cards, or `max_distance` if that's less, and one more for each column. After changes,
-  they only require it to catch up.
+  they only require it to catch up. With sides, it may fall any distance behind, and they only
+  require a loader to stop.
 - How tightly cards pack. test/large.stet requires a million random cards and their gaps to cover
   97% of the area. It prints how long they take, but nothing checks that.
 - The cost of a change. test/large.stet allows half a second for a thousand changes among the last

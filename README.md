@@ -141,20 +141,18 @@ After any mix of appends, height changes and removals:
 
 For every batch, whatever came before it:
 - Appending moves no earlier card.
-- Each new card gets its height and its span, at the width that `card_width` gave before it was
-  appended, whatever side it asks for. That width is the same whatever has been placed, even if
-  nothing has.
-- However cards are divided into batches, the layout is the same as if they came at once, down to
-  the holes that it remembers.
-- A card that fills a hole is placed ahead of at most `max_distance` earlier cards in the reading
-  order. Removed cards don't count.
+- Each new card gets its height, its span (narrowed to fit) and the width that `card_width` gives,
+  whatever side it asks for. `card_width` gives the same answer before and after.
+- Several batches give the same layout as one, if no card is changed or removed between them.
+- A card that fills a hole is read ahead of at most `max_distance` earlier cards, not counting
+  removed ones. That's when it's placed: a later change can slide it further ahead.
 - A card on the left starts in the first column, and one on the right ends in the last, unless its
-  side gives way. That happens just when NOTES.md says, and so only if the 12 cards before it all
-  asked for a side and got it.
+  side gives way, as "Keeping to a side" describes. That can only happen if the 12 cards appended
+  before it all asked for a side and got it, even if they've since been removed.
 - Each card is placed as high as those rules allow, among the cards as they then stand. For one that
   keeps to a side, that's in the columns of that side.
-- Of several equally high places, it takes the one that NOTES.md describes, which is usually the
-  leftmost. So the rules leave each card exactly one place.
+- Of several equally high places, it takes the leftmost that covers a stranded column, or else just
+  the leftmost. So the rules leave each card exactly one place.
 
 For every change:
 - It's refused just when the number was never given out or is a removed card's, and then nothing
@@ -163,16 +161,16 @@ For every change:
   or removed, and none is renumbered.
 - No card moves sideways, or past another in its column.
 - Every remaining card is exactly as far below its resting place as it was.
-- It leaves alone the count of cards that decides when a side gives way.
+- It doesn't reset or add to the count of 12 cards after which a side gives way.
 - It returns exactly the cards whose top moved, in ascending order.
-- Changing a height and then changing it back restores the layout, down to the holes that it
-  remembers. So later cards land where they would have.
+- Changing a height and then changing it back, with nothing in between, restores the layout exactly.
+  So later cards land where they would have.
 
 Appends and changes always end, and no index or sum goes out of range. No call panics within a
 layout's first 2^37 cards and changes.
 
-The rules for where a card goes and how it slides are written out in proofs/rules.stet, from the
-cards and that count alone.
+The exact rules for where a card goes and how it slides are in proofs/rules.stet. Those about several
+batches and about changing back are in proved.stet.
 
 ### Where the proofs stop
 
@@ -181,9 +179,7 @@ cards and that count alone.
 - Past 2^37 cards and changes, that the layout stays under 2^63 pixels tall is checked for each card
   that's placed or slid, and the call panics if it wouldn't. The other rules hold for every call that
   returns.
-- The batch rule and the one about changing back compare real calls, in proved.stet. The rules for a
-  batch go through the helper `Layout.with_card`, which is proved to return. Only the standard
-  library's claims are assumed.
+- They assume the standard library's claims, and no others.
 - They say nothing about time or memory, and a call can still run out of memory.
 
 ## What's only tested
@@ -195,10 +191,12 @@ cards and that count alone.
   tallest by 12 cards, or `max_distance` if that's less, and one more for each column. After changes,
   they only require it to catch up. With sides, it may fall any distance behind, and they only
   require a loader to stop.
-- How tightly cards pack. test/large.stet requires a million random cards and their gaps to cover
-  97% of the area. It prints how long they take, but nothing checks that.
+- How tightly cards with no side pack. test/large.stet requires a million random cards and their gaps
+  to cover 97% of the area. It prints how long they take, but nothing checks that. Nothing checks the
+  packing with sides, and it's looser when one side runs ahead, since holes elsewhere are then beyond
+  `max_distance`.
 - The cost of a change. test/large.stet allows half a second for a thousand changes among the last
-  hundred cards of a million.
+  hundred cards of a million, none of which has a side.
 - The demo.
 
 As a check on the claims themselves, tests/model.tests compares whole layouts with a slow model

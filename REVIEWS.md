@@ -47,3 +47,56 @@ wide with a gap of 10, and the distance is the default unless it's given.
    all and then setting each height in order takes 0.03 s for 1,000 cards, 3 s for 10,000 and 23 s for
    30,000. Changes to the latest cards are slower too when one side runs ahead. With half of 100,000
    cards on the left, changing the last hundred takes 69 ms, against 0.4 ms with no sides.
+
+## 2027-01-06, a second look
+
+**One bug found.** Columns are 100 wide with a gap of 10, and the distance is the default unless it's
+given.
+
+### Bug: a loader never stops if it shows a placeholder card and then removes it
+The loader runs while `shortest_column_end() < 1000`. There are three columns (width 320), and the
+placeholder is `Card { height: 40, span: 9 }`, like a "Loading…" bar.
+
+| Each round of the loader | Cards on show when it stops | The same with no placeholder |
+|-|-|-|
+| Append the placeholder, append ten of `Card { height: 100, span: 2 }`, and remove the placeholder. | It never stops. | 20 |
+| Append the placeholder, remove it, and append ten of `Card { height: 100, side: :left }`. | It never stops. | 280 |
+
+- **The right answer** is that both stop. NOTES.md's rule 9 says that the shortest column keeps growing
+  as cards are appended, and its first open question counts a loader that never stops as breaking that
+  rule. README.md says that a side gives way rather than stop a loader. It warns of no such case.
+- **What it did:** both were cut off after 100,000 appended cards. 90,910 were on show, `height()` was
+  10,000,090, and `shortest_column_end()` was still 0.
+- The first has no sides at all. It also happens with random heights, in five columns, and with batches
+  of up to 14, but not of 20. The second also happens with a placeholder of one column, or one that's
+  appended after the batch, and with batches of 12, but not of 13.
+- I saw no single placement or slide that broke another rule, so keeping rule 9 here may mean changing
+  one of them.
+
+### What was tried
+All of it was from separate programs that add the package.
+- Loaders that change cards between batches. With new heights alone, 20,000 repeating feeds in 2 to 40
+  columns all stopped. Removals led to the bug above.
+- This version against the two before it, on four feeds of a million cards with no sides. The layouts
+  were the same, and the times were within the noise.
+- 2,000 random runs with sides, changes and extreme numbers, in a caller built natively, as JavaScript
+  and as Wasm. All three agreed.
+- Cards saved as bytes before there were sides, which still load. Cards read from JSON, where a bad
+  height, span or side is refused.
+- Misuse. Editing `positions` or `reading_order` doesn't compile, a number that's out of range panics in
+  the caller's line, and changing a copy of a layout leaves the original alone.
+- Packing in 3 to 40 columns, and a feed of 200,000 cards that removes its oldest as it grows. It stays
+  packed, and its height doesn't creep up.
+- Times for eight kinds of feed, with banners, very tall cards and sides, at the default distance and
+  with no limit.
+
+### For the owner to decide
+1. **With no real limit on `max_distance`, a long feed is slower than README.md says.** It gives a
+   quarter of a second for 100,000 cards and 20 s for a million. In five columns, with heights from 60
+   to 399 and a fifth of the cards two wide, they took 1 s and 87 s. Earlier versions also took 1 s, and
+   README.md's other times were close on this machine. Wider cards cost more: 100,000 with spans of 3 to
+   6 in 12 columns took 14 s, against 0.3 s at the default distance.
+2. **Changes loosen the packing, and README.md's 97% is only for appends.** Take 2,000 of those cards in
+   five columns. Appending them with a guess of 230 and correcting each batch covers 94% of the area with
+   batches of 20, and 87% with batches of 1,000. Removing a random tenth leaves 90%, and half leaves 76%.
+   That follows from cards only sliding.

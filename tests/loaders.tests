@@ -1,6 +1,7 @@
 // Runs loaders that show a placeholder card in each round, and remove it again.
 
 import masonry { Card, Layout, Length, Options, Span }
+import random
 
 // What a round does, in order. It shows the placeholder, loads a batch and removes the placeholder.
 type Order = show_load_remove | show_remove_load | load_show_remove
@@ -32,4 +33,40 @@ fn expect_stops(take layout: Layout, order: Order, shown: Card, batch: [Card], m
 test "a loader with a bar stops among wide cards" {
   batch = List.filled(each(10, 1), Card { height: 100, span: 2 })
   expect_stops(empty(each(3, 5)), each(Order.all), placeholder(9), batch, most: 100)
+}
+
+type Few = Int where 1 <= it <= 9
+type BatchSize = Int where 1 <= it <= 30
+
+// A placeholder's height is in tens of pixels, as a card's is below, which makes ties common.
+data Loader { columns: Few, span: Few, tens: Few, batch_size: BatchSize }
+
+// Returns a few cards for a feed to repeat. Luck can't then end a loader that would go on for ever.
+fn pattern(seed: Int, columns: Int) -> List<Card> {
+  var rng = random.new(seed), cards = List<Card>()
+  for _ in 0..1 + rng.below(4) {
+    cards.push(Card { height: 10 + 10 * rng.below(9), span: 1 + rng.below(columns) })
+  }
+
+  cards
+}
+
+fn Loader.expect_stops(self, order: Order, max_distance: Size, feed: [Card]) {
+  var layout = empty(@columns, max_distance)
+
+  // A column needs 10 cards at most, once 13 lie past it, and one card in 13 is free to go there.
+  while layout.shortest_column_end() < 190 {
+    loaded = layout.reading_order.size
+    expect loaded < 13 * (10 * @columns + 13)
+    batch = List.filled_by(@batch_size, at => feed[(loaded + at) % feed.size])
+    play_round(edit layout, order, placeholder(@span, 10 * @tens), batch)
+  }
+}
+
+test "any loader with a placeholder stops, if no card has a side" (loader: Loader, seed: Int) {
+  for order in Order.all {
+    for max_distance in [0, 3, 12, 1000] {
+      loader.expect_stops(order, max_distance, pattern(seed, loader.columns))
+    }
+  }
 }

@@ -1,17 +1,7 @@
 # Notes
 
 ## Open questions
-- **Should a card keep its side even if that stops the shortest column for good?** If every card asks
-  for the left, the other columns would stay empty, and a loader that waits for the shortest column
-  would never stop. That breaks rule 9, which the ticket about sides doesn't name, so rule 9 is kept
-  and a side gives way, as rule 14 says. The package can't tell that a run will end, so a long one
-  pays too: of 27 equal cards on the left of three columns, the last goes in the middle. The
-  alternative is that sides always win, and that rule 9 only holds while cards with no side keep
-  coming.
-- **Is it all right that a pattern such as `Card { height, span } = card` now needs `..`?** The ticket
-  says that programs with no sides need no edits. Code that builds cards or reads their fields needs
-  none, but Stet refuses a pattern that leaves out a new field. The alternative is to keep the side
-  out of `Card`, and pass it to a second kind of `append`.
+None.
 
 ## Rules that must always hold
 1. After any mix of appends, height changes and removals, cards stay a gap apart and inside the
@@ -50,6 +40,9 @@
   to be read before it, even if it filled a hole.
 - The shortest column, or the leftmost of several, is *stranded* once a card at its end would be read
   ahead of more than 12 cards, or more than `max_distance` if that's less.
+- The first card after the latest removal is taken for a *placeholder*, unless it asks for a side.
+- Each removal works out afresh which column is stranded, if any. That one then stays stranded, and
+  no other is, until a card other than the placeholder covers it. A new height doesn't end that.
 - Of several equally high places, a new card takes the leftmost. But a place that covers a stranded
   column comes first. That keeps it growing among wide cards.
 - The 12 cards in a row of rule 14 are counted across batches. A change, even the removal of one of

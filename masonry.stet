@@ -71,6 +71,14 @@ pub type Layout {
   // How many of the latest cards, in a row, kept to a side that left out a stranded column.
   passes: Size = 0,
 
+  // The column that the latest removal left stranded, until a card other than `placeholder` covers
+  // it.
+  left_stranded: Int? = none,
+
+  // The number of the first card after the latest removal, unless that asked for a side. A loader
+  // that has just removed one placeholder may be showing the next.
+  placeholder: Size? = none,
+
   // Each card's position, in the order that the cards were appended. Its index is its number, so
   // a removed card stays in this list, with the last position that it had.
   pub readonly positions: List<Position>,
@@ -105,6 +113,7 @@ pub type Layout {
   // Cards line up with the columns.
   claim every p in @positions { p.is_on(@grid) }
   claim @columns.size == @grid.column_count
+  claim if @left_stranded is some(column) { 0 <= column < @columns.size }
 
   // The columns know exactly which rows the cards have left free, and where those cards end.
   claim records(@columns, @shown(), @grid.gap)
@@ -115,7 +124,7 @@ pub type Layout {
 pub fn Layout.new(options: Options) -> Layout {
   claim never panics
   claim result.positions.is_empty() and result.max_distance == options.max_distance
-  claim result.passes == 0
+  claim result.passes == 0 and result.left_stranded is none and result.placeholder is none
   claim result.grid == Grid.new(options.width, options.min_column_width, options.gap)
 
   grid = Grid.new(options.width, options.min_column_width, options.gap)
@@ -236,7 +245,10 @@ pub fn Layout.remove(edit self, number: Int) -> List<Size> fails Refusal {
   claim if succeeds { lists_what_moved(result, old @positions, @positions) }
   claim @height() <= (old self).height() + most_rows
 
-  @change(@rank_to_change(number), none)
+  moved = @change(@rank_to_change(number), none)
+  @left_stranded = @lagging_column()
+  @placeholder = @positions.size
+  moved
 }
 
 // Returns whether a card was removed. It's false for a number that was never given out.
@@ -320,6 +332,11 @@ fn Layout.add(edit self, card: Card) {
   spec before = self
   rank = @rank_of(position)
   @passes = if @passes < most_passes and @would_pass_stranded(card) { @passes + 1 } else { 0 }
+  if card.side is not none and @placeholder == @positions.size { @placeholder = none }
+  if @left_stranded is some(column) and @placeholder != @positions.size {
+    if position.column <= column < position.column + position.span { @left_stranded = none }
+  }
+
   occupy_all(edit @columns, position.column, position.span, position.y, bottom)
   @reading_order.insert(rank, @positions.size)
   @positions.push(position)
@@ -435,11 +452,17 @@ fn Layout.position_for(self, card: Card) -> Position {
   position
 }
 
-// Returns the shortest column, if too many cards lie past its end. Without this, a run of wide
-// cards would pile up beside it, and a caller who loads until the shortest column grows would never
-// stop.
+// Returns the column that new cards should reach if they can. Without this, a run of wide cards
+// would pile up beside it, and a caller who loads until the shortest column grows would never stop.
 fn Layout.stranded_column(self) -> Int? {
   claim every c: Int { @is_stranded(c) == (result == c) }
+
+  @left_stranded else @lagging_column()
+}
+
+// Returns the shortest column, if too many cards lie past its end.
+fn Layout.lagging_column(self) -> Int? {
+  claim every c: Int { @is_lagging(c) == (result == c) }
 
   column = shortest(@columns)
   distance = min(@max_distance, most_past_shortest)

@@ -163,8 +163,12 @@ spec fn Layout.has_room(self, column: Int, span: Int, y: Int, rows: Int) -> Bool
   every c in column..column + span { 0 <= c < @columns.size and @columns[c].has_room(y, y + rows) }
 }
 
-// Whether a column is stranded, going by what the columns have recorded.
 spec fn Layout.is_stranded(self, column: Int) -> Bool {
+  if @left_stranded is some(left) { column == left } else { @is_lagging(column) }
+}
+
+// Whether a column lags, going by what the columns have recorded.
+spec fn Layout.is_lagging(self, column: Int) -> Bool {
   0 <= column < @columns.size
     and every c in 0..@columns.size { @columns[column].end <= @columns[c].end }
     and every c in 0..column { @columns[column].end < @columns[c].end }

@@ -1,5 +1,5 @@
 // Compares the package with a slow model that tries every pixel row of every column. The model
-// remembers only the cards that it has placed and one count, and calls none of the package's code.
+// remembers only the cards that it has placed and a History, and calls none of the package's code.
 
 import masonry { Card, Layout, Length, Options, Side }
 import random
@@ -34,18 +34,48 @@ fn cards_read_after(placed: [Spot], y: Int, column: Int) -> Int {
   placed.count(other => (y, column) <= (other.y, other.column))
 }
 
-// `passes` counts the cards in a row that have kept to a side that left out a stranded column.
-fn next_spot(rules: Rules, placed: [Spot], card: Card, edit passes: Int) -> Spot {
-  span = min(card.span, rules.columns)
+// Returns the shortest column, if a card at its end would be read ahead of too many others.
+fn lagging(rules: Rules, placed: [Spot]) -> Int? {
   ends = List.filled_by(rules.columns, column => column_end(placed, column))
   shortest = ends.find_min_by(end => end) else panic("there's a column")
   next_y = if ends[shortest] == 0 { 0 } else { ends[shortest] + rules.gap }
-  is_stranded = cards_read_after(placed, next_y, shortest) > min(rules.max_distance, 12)
+  passed = cards_read_after(placed, next_y, shortest)
+  if passed > min(rules.max_distance, 12) { shortest } else { none }
+}
 
-  columns_from_edge = if card.side == :left { shortest } else { rules.columns - 1 - shortest }
-  is_pass = card.side is not none and is_stranded and columns_from_edge >= span
-  side = if is_pass and passes == 12 { none } else { card.side }
-  passes = if is_pass and side is not none { passes + 1 } else { 0 }
+data History {
+  // Every card that was appended, by number.
+  cards: List<Card> = [],
+
+  // How many cards in a row have kept to a side that left out a stranded column.
+  passes: Int = 0,
+  latest_removal: Removal? = none,
+}
+
+data Removal { next_number: Int, lagging: Int? }
+
+fn History.may_be_placeholder(self, number: Int) -> Bool {
+  @latest_removal?.next_number == number and @cards[number].side is none
+}
+
+fn History.stranded(self, rules: Rules, shown: Spots) -> Int? {
+  if @latest_removal is some(removal) and removal.lagging is some(column) {
+    since = shown.keys().filter(n => n >= removal.next_number and not @may_be_placeholder(n))
+    if not since.any(n => shown[n].covers(column)) { return column }
+  }
+
+  lagging(rules, shown.values())
+}
+
+fn next_spot(rules: Rules, shown: Spots, card: Card, edit history: History) -> Spot {
+  placed = shown.values()
+  span = min(card.span, rules.columns)
+  stranded = history.stranded(rules, shown)
+  from_edge = stranded.map(c => if card.side == :left { c } else { rules.columns - 1 - c })
+  is_pass = card.side is not none and from_edge is some(columns) and columns >= span
+  side = if is_pass and history.passes == 12 { none } else { card.side }
+  history.passes = if is_pass and side is not none { history.passes + 1 } else { 0 }
+  history.cards.push(card)
 
   var y = 0
   loop {
@@ -57,7 +87,7 @@ fn next_spot(rules: Rules, placed: [Spot], card: Card, edit passes: Int) -> Spot
     })
 
     allowed = row.filter(spot => is_on_side(rules, spot, side) and is_allowed(rules, placed, spot))
-    if is_stranded and allowed.first_where(spot => spot.covers(shortest)) is some(spot) {
+    if stranded is some(c) and allowed.first_where(spot => spot.covers(c)) is some(spot) {
       return spot
     }
 
@@ -140,7 +170,7 @@ fn make_change(edit layout: Layout, number: Int, height: Length?) -> List<Int> {
 // Checks the layout after each call. A second one gets the cards between changes in one batch, and
 // has each new height undone and then given again, and it has to end up the same.
 fn expect_same_as_model(rules: Rules, calls: [Call]) {
-  var layout = Layout.new(rules.options()), shown = Spots(), count = 0, passes = 0
+  var layout = Layout.new(rules.options()), shown = Spots(), count = 0, history = History {}
   var other = Layout.new(rules.options()), waiting = List<Card>()
   for call in calls {
     match call {
@@ -148,7 +178,7 @@ fn expect_same_as_model(rules: Rules, calls: [Call]) {
         layout.append(batch)
         waiting.extend(batch)
         for card in batch {
-          shown[count] = next_spot(rules, shown.values(), card, edit passes)
+          shown[count] = next_spot(rules, shown, card, edit history)
           count += 1
         }
       }
@@ -167,6 +197,12 @@ fn expect_same_as_model(rules: Rules, calls: [Call]) {
 
         _ = make_change(edit other, number, height)
         shown = after
+        if height is none {
+          history.latest_removal = Removal {
+            next_number: count,
+            lagging: lagging(rules, shown.values()),
+          }
+        }
       }
       :change(number, height) if 0 <= number < count => {
         expect make_change(edit layout, number, height) fails :removed(number)
@@ -297,6 +333,22 @@ test "long feeds with sides match the model" {
     calls.push(:append(batch))
     height: Length? = if rng.chance(0.6) { random_height(edit rng) } else { none }
     calls.push(:change(rng.below(6 * turn), height))
+  }
+
+  expect_same_as_model(Rules { columns, gap: each(0, 1), max_distance }, calls)
+}
+
+test "loaders that remove a placeholder match the model" {
+  columns = each(3, 5)
+  max_distance = each(0, 4, 12)
+  var rng = random.new(columns + max_distance), calls = List<Call>(), count = 0
+  for _ in 0..20 {
+    placeholder = Card { height: 2, span: 1 + rng.below(columns) }
+    card = Card { height: 1 + rng.below(3), span: 2 }
+    batch = [placeholder] + List.filled(rng.below(6), card)
+    calls.push(:append(batch))
+    calls.push(:change(count, none))
+    count += batch.size
   }
 
   expect_same_as_model(Rules { columns, gap: each(0, 1), max_distance }, calls)

@@ -1,6 +1,6 @@
 // Runs loaders that show a placeholder card in each round, and remove it again.
 
-import masonry { Card, Layout, Length, Options, Span }
+import masonry { Card, Layout, Length, Options, Side, Span }
 import random
 
 // What a round does, in order. It shows the placeholder, loads a batch and removes the placeholder.
@@ -33,6 +33,29 @@ fn expect_stops(take layout: Layout, order: Order, shown: Card, batch: [Card], m
 test "a loader with a bar stops among wide cards" {
   batch = List.filled(each(10, 1), Card { height: 100, span: 2 })
   expect_stops(empty(each(3, 5)), each(Order.all), placeholder(9), batch, most: 100)
+}
+
+test "a loader with a placeholder stops among cards with a side" {
+  (columns, side, most) = each((3, Side.left, 600), (5, Side.right, 1200))
+  batch = List.filled(each(10, 1, 20), Card { height: 100, side })
+  expect_stops(empty(columns), each(Order.all), placeholder(each(9, 1)), batch, most)
+}
+
+test "a bar costs no card its side while every other card has none" {
+  var layout = empty(3)
+  batch = [Card { height: 100, side: :left }, Card { height: 100 }]
+  for round in 0..100 {
+    play_round(edit layout, :show_load_remove, placeholder(9), batch)
+    expect layout.positions[3 * round + 1].column == 0
+  }
+}
+
+test "with no placeholder, a loader stops after 20 wide cards, or 280 on the left" {
+  (card, count) =
+    each((Card { height: 100, span: 2 }, 20), (Card { height: 100, side: :left }, 280))
+  var layout = empty(3)
+  while layout.shortest_column_end() < 1000 { layout.append(List.filled(10, card)) }
+  expect layout.reading_order.size == count
 }
 
 type Few = Int where 1 <= it <= 9

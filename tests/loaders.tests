@@ -74,22 +74,56 @@ fn pattern(seed: Int, columns: Int) -> List<Card> {
   cards
 }
 
-fn Loader.expect_stops(self, order: Order, max_distance: Size, feed: [Card]) {
-  var layout = empty(@columns, max_distance)
+fn Loader.expect_stops(self, order: Order, feed: [Card]) {
+  for max_distance in [0, 3, 12, 1000] {
+    var layout = empty(@columns, max_distance)
 
-  // A column needs 10 cards at most, once 13 lie past it, and one card in 13 is free to go there.
-  while layout.shortest_column_end() < 190 {
-    loaded = layout.reading_order.size
-    expect loaded < 13 * (10 * @columns + 13)
-    batch = List.filled_by(@batch_size, at => feed[(loaded + at) % feed.size])
-    play_round(edit layout, order, placeholder(@span, 10 * @tens), batch)
+    // A column needs 10 cards at most, once 13 lie past it, and one card in 13 is free to go there.
+    while layout.shortest_column_end() < 190 {
+      loaded = layout.reading_order.size
+      expect loaded < 13 * (10 * @columns + 13)
+      batch = List.filled_by(@batch_size, at => feed[(loaded + at) % feed.size])
+      play_round(edit layout, order, placeholder(@span, 10 * @tens), batch)
+    }
   }
 }
 
 test "any loader with a placeholder stops, if no card has a side" (loader: Loader, seed: Int) {
-  for order in Order.all {
-    for max_distance in [0, 3, 12, 1000] {
-      loader.expect_stops(order, max_distance, pattern(seed, loader.columns))
-    }
+  for order in Order.all { loader.expect_stops(order, pattern(seed, loader.columns)) }
+}
+
+// In half of these feeds, every card has a side.
+fn pattern_with_sides(seed: Int, columns: Int) -> List<Card> {
+  var rng = random.new(~seed), cards = pattern(seed, columns)
+  is_mixed = rng.chance(0.5)
+  for edit card in cards {
+    if not is_mixed or rng.chance(0.7) { card.side = rng.choice(Side.all) }
   }
+
+  cards
+}
+
+test "any loader stops if it appends nothing while its placeholder is on show" (
+  loader: Loader,
+  seed: Int,
+) {
+  feed = pattern_with_sides(seed, loader.columns)
+  loader.expect_stops(:show_remove_load, feed)
+  loader.expect_stops(:load_show_remove, feed)
+}
+
+test "any loader stops if its placeholder covers one column or all" (loader: Loader, seed: Int) {
+  feed = pattern_with_sides(seed, loader.columns)
+  Loader { ..loader, span: 1 }.expect_stops(:show_load_remove, feed)
+  Loader { ..loader, span: loader.columns }.expect_stops(:show_load_remove, feed)
+}
+
+test "any loader stops if its cards all have the same side and span" (
+  loader: Loader,
+  side: Side,
+  span: Few,
+  seed: Int,
+) {
+  feed = pattern(seed, loader.columns).map(card => Card { ..card, span, side })
+  for order in Order.all { loader.expect_stops(order, feed) }
 }

@@ -110,6 +110,17 @@ test "a change neither hastens nor delays the card whose side gives way" {
   expect numbers_outside(layout, 0) == [26]
 }
 
+test "a notice keeps its side, however many were shown and removed before it" {
+  (cards, max_distance, y) =
+    each((List.filled(1, plain(100)) + [left(100)], 0, 220), (List.filled(20, left(100)), 12, 2200))
+  var layout = laid_out(cards, max_distance: max_distance)
+  for number in cards.size..cards.size + 100 {
+    layout.append([left(40)])
+    expect places(layout)[number] == (0, y)
+    _ = layout.remove(number)
+  }
+}
+
 type Few = Int where 1 <= it <= 8
 type Kinds = List<(Few, Few, Side?)> where 1 <= it.size <= 4
 

@@ -79,6 +79,9 @@ pub type Layout {
   // that has just removed one placeholder may be showing the next.
   placeholder: Size? = none,
 
+  // Each card as it was appended, by number.
+  asked: ProofOnly<List<Card>> = proof_only([]),
+
   // Each card's position, in the order that the cards were appended. Its index is its number, so
   // a removed card stays in this list, with the last position that it had.
   pub readonly positions: List<Position>,
@@ -91,6 +94,7 @@ pub type Layout {
   claim every method {
     @grid == old @grid
       and @max_distance == old @max_distance
+      and (old @asked).is_prefix_of(@asked)
       and @positions.size >= old @positions.size
       and every number, p in old @positions { @positions[number].is_in_line_with(p) }
   }
@@ -117,6 +121,8 @@ pub type Layout {
 
   // The columns know exactly which rows the cards have left free, and where those cards end.
   claim records(@columns, @shown(), @grid.gap)
+
+  claim @asked.size == @positions.size
 
   // The count of passes starts again when it reaches its limit.
   claim @passes <= most_passes
@@ -198,6 +204,13 @@ pub fn Layout.append(edit self, cards: [Card]) {
       old @passes + i >= 12
         and every j in max(i - 12, 0)..i { @positions[first + j].is_at_edge_for(cards[j], @grid) }
     }
+  }
+
+  // A card only misses the edge that it asked for if 12 of the latest 13 on show are at theirs.
+  claim @asked == old @asked + cards
+  claim every i, card in cards {
+    (old self).after_each(cards[..i]) is some(before)
+      and before.is_fair_to(card, @positions[old @positions.size + i])
   }
 
   // One that went in above an earlier card isn't read too far ahead of its turn.
@@ -306,6 +319,8 @@ fn Layout.add(edit self, card: Card) {
   claim @positions[old @positions.size].is_sized_for(card, @grid)
   claim (old self).scene().places(card, @positions[old @positions.size])
   claim @passes == (old self).scene().passes_after(card)
+  claim @asked == old @asked + [card]
+  claim (old self).is_fair_to(card, @positions[old @positions.size])
 
   // A card adds to the count only if it's at its edge, and misses that only if the count is full.
   claim if @positions[old @positions.size].is_at_edge_for(card, @grid) {
@@ -340,6 +355,7 @@ fn Layout.add(edit self, card: Card) {
   occupy_all(edit @columns, position.column, position.span, position.y, bottom)
   @reading_order.insert(rank, @positions.size)
   @positions.push(position)
+  @asked = proof_only(@asked + [card])
   prove @shown() == before.shown()[..rank] + [position] + before.shown()[rank..]
   proof records_one_more(before.columns, @columns, before.shown(), position, @grid.gap)
   proof records_any_order(@columns, before.shown() + [position], @shown(), @grid.gap)

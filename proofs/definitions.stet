@@ -140,6 +140,25 @@ spec fn Position.is_at_edge_for(self, card: Card, grid: Grid) -> Bool {
   }
 }
 
+// The numbers of the cards that aren't removed, in the order that they were appended.
+spec fn Layout.numbers_on_show(self) -> [Int] {
+  range_list(0, @positions.size).filter(number => @shows(number))
+}
+
+spec fn Layout.got_its_side(self, number: Int) -> Bool {
+  0 <= number < @positions.size and @positions[number].is_at_edge_for(@asked[number], @grid)
+}
+
+// Whether the next card, if it went here, would either get any side that it asks for, or follow 13
+// cards on show of which 12 got theirs.
+spec fn Layout.is_fair_to(self, card: Card, p: Position) -> Bool {
+  card.side is none
+    or p.is_at_edge_for(card, @grid)
+    or latest(@numbers_on_show(), 13).count(number => @got_its_side(number)) >= 12
+}
+
+spec fn latest<T: Exact>(items: [T], count: Size) -> [T] { items[max(items.size - count, 0)..] }
+
 // Whether a card that went here next would be within this distance of its turn, going by the
 // recorded reading order.
 spec fn Layout.is_near_turn(self, column: Int, y: Int, distance: Size) -> Bool {

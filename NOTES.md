@@ -45,8 +45,8 @@ None.
   no other is, until a card other than the placeholder covers it. A new height doesn't end that.
 - Of several equally high places, a new card takes the leftmost. But a place that covers a stranded
   column comes first. That keeps it growing among wide cards.
-- The 12 cards in a row of rule 14 are counted across batches. A change, even the removal of one of
-  them, leaves the count alone.
+- The 12 cards in a row of rule 14 are the latest that are on show, across batches. A removed card
+  neither counts nor breaks the row, and a new height changes nothing.
 - Once placed, a card with a side is like any other, and doesn't reserve its side.
 - If the top of a hole is too far from a card's turn, the card may still take a lower part of it,
   with blank space above. That's level with the last card that it mustn't pass, or a pixel lower if

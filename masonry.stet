@@ -61,6 +61,9 @@ fn Position.is_read_before(self, other: Position) -> Bool {
   @y < other.y or (@y == other.y and @column < other.column)
 }
 
+// A card is a pass if it kept to a side that left out a stranded column.
+data Turn { number: Size, is_pass: Bool }
+
 pub type Layout {
   grid: Grid,
   max_distance: Size,
@@ -68,8 +71,8 @@ pub type Layout {
   // A card takes up its own rows and the gap below it.
   columns: List<Column>,
 
-  // How many of the latest cards, in a row, kept to a side that left out a stranded column.
-  passes: Size = 0,
+  // The cards that aren't removed, in the order that they were appended.
+  turns: List<Turn> = [],
 
   // The column that the latest removal left stranded, until a card other than `placeholder` covers
   // it.
@@ -122,15 +125,21 @@ pub type Layout {
   // The columns know exactly which rows the cards have left free, and where those cards end.
   claim records(@columns, @shown(), @grid.gap)
 
+  // The turns are those of the cards on show, and each pass is at the edge that it asked for.
   claim @asked.size == @positions.size
+  claim are_turns_of(@turns, @reading_order)
+  claim every turn in @turns {
+    if turn.is_pass { @got_its_side(turn.number) }
+  }
 
-  // The count of passes starts again when it reaches its limit.
-  claim @passes <= most_passes
+  // The rules about placeholders only apply once a card has been removed.
+  claim @reading_order.size <= @positions.size
+  claim @has_removed_any() or (@left_stranded is none and @placeholder is none)
 
 pub fn Layout.new(options: Options) -> Layout {
   claim never panics
   claim result.positions.is_empty() and result.max_distance == options.max_distance
-  claim result.passes == 0 and result.left_stranded is none and result.placeholder is none
+  claim result.turns.is_empty()
   claim result.grid == Grid.new(options.width, options.min_column_width, options.gap)
 
   grid = Grid.new(options.width, options.min_column_width, options.gap)
@@ -189,21 +198,11 @@ pub fn Layout.append(edit self, cards: [Card]) {
       and before.scene().places(cards[i], @positions[old @positions.size + i])
   }
 
-  // The count that decides when a side gives way is kept by the rules too.
+  // What decides when a column is stranded and a side gives way is kept by the rules too.
   claim every i in 0..cards.size {
     (old self).after_each(cards[..i]) is some(before)
       and (old self).after_each(cards[..i + 1]) is some(after)
-      and after.passes == before.scene().passes_after(cards[i])
-  }
-
-  // A card only misses the edge that it asked for if the 12 before it were all at theirs. Those
-  // from earlier batches are counted in `passes`.
-  claim every i, card in cards {
-    first = old @positions.size
-    if card.side is not none and not @positions[first + i].is_at_edge_for(card, @grid) {
-      old @passes + i >= 12
-        and every j in max(i - 12, 0)..i { @positions[first + j].is_at_edge_for(cards[j], @grid) }
-    }
+      and after.remembers(before, cards[i])
   }
 
   // A card only misses the edge that it asked for if 12 of the latest 13 on show are at theirs.
@@ -225,10 +224,6 @@ pub fn Layout.append(edit self, cards: [Card]) {
   for at, card in cards {
     invariant identical(some(self), (old self).after_each(cards[..at]))
     invariant tallest_end(@columns) <= tallest_end(old @columns) + at * most_rows
-    invariant @passes <= old @passes + at
-    invariant every j in max(at - @passes, 0)..at {
-      @positions[old @positions.size + j].is_at_edge_for(cards[j], @grid)
-    }
 
     @add(card)
   }
@@ -242,6 +237,7 @@ pub fn Layout.set_height(edit self, number: Int, height: Length) -> List<Size> f
   claim if fails { identical(self, old self) }
   claim if succeeds { @is_changed_from(old self, number, height) }
   claim if succeeds { @positions[number].y == (old @positions)[number].y }
+  claim @left_stranded == old @left_stranded and @placeholder == old @placeholder
   claim if succeeds { lists_what_moved(result, old @positions, @positions) }
   claim @height() <= (old self).height() + most_rows
 
@@ -255,10 +251,12 @@ pub fn Layout.remove(edit self, number: Int) -> List<Size> fails Refusal {
   claim succeeds == (old self).shows(number)
   claim if fails { identical(self, old self) }
   claim if succeeds { @is_changed_from(old self, number, none) }
+  claim if succeeds { @expects_a_placeholder() }
   claim if succeeds { lists_what_moved(result, old @positions, @positions) }
   claim @height() <= (old self).height() + most_rows
 
   moved = @change(@rank_to_change(number), none)
+  proof strands_the_same_column(self)
   @left_stranded = @lagging_column()
   @placeholder = @positions.size
   moved
@@ -318,16 +316,9 @@ fn Layout.add(edit self, card: Card) {
   claim @positions.size == old @positions.size + 1
   claim @positions[old @positions.size].is_sized_for(card, @grid)
   claim (old self).scene().places(card, @positions[old @positions.size])
-  claim @passes == (old self).scene().passes_after(card)
+  claim @remembers(old self, card)
   claim @asked == old @asked + [card]
   claim (old self).is_fair_to(card, @positions[old @positions.size])
-
-  // A card adds to the count only if it's at its edge, and misses that only if the count is full.
-  claim if @positions[old @positions.size].is_at_edge_for(card, @grid) {
-    @passes <= old @passes + 1
-  } else {
-    @passes == 0 and (card.side is none or old @passes == most_passes)
-  }
 
   claim @reading_order.size == old @reading_order.size + 1
   claim every number in 0..@positions.size {
@@ -346,7 +337,8 @@ fn Layout.add(edit self, card: Card) {
 
   spec before = self
   rank = @rank_of(position)
-  @passes = if @passes < most_passes and @would_pass_stranded(card) { @passes + 1 } else { 0 }
+  is_pass = @would_pass_stranded(card) and not @has_waited_too_long()
+  @turns.push(Turn { number: @positions.size, is_pass })
   if card.side is not none and @placeholder == @positions.size { @placeholder = none }
   if @left_stranded is some(column) and @placeholder != @positions.size {
     if position.column <= column < position.column + position.span { @left_stranded = none }
@@ -401,7 +393,14 @@ fn Layout.starts_for(self, span: Int, side: Side?) -> (Int, Int) {
 fn Layout.side_for(self, card: Card) -> Side? {
   claim result == @scene().side_for(card)
 
-  if @passes >= most_passes and @would_pass_stranded(card) { none } else { card.side }
+  if @would_pass_stranded(card) and @has_waited_too_long() { none } else { card.side }
+}
+
+// Returns whether the latest 12 cards on show are all passes.
+fn Layout.has_waited_too_long(self) -> Bool {
+  claim result == @scene().has_12_passes()
+
+  @turns.last_items(most_passes).count(turn => turn.is_pass) >= most_passes
 }
 
 // Returns whether a card asks for a side that leaves out a stranded column.

@@ -12,6 +12,7 @@ fn Layout.change(edit self, rank: Int, height: Length?) -> List<Size> {
   proved require 0 <= rank < @reading_order.size
   claim @is_changed_from(old self, target, height)
   claim @positions[target].y == (old @positions)[target].y
+  claim @left_stranded == old @left_stranded and @placeholder == old @placeholder
   claim lists_what_moved(result, old @positions, @positions)
   claim every number, p in @positions { p.y <= (old @positions)[number].y + most_height }
   claim @height() <= (old self).height() + most_rows
@@ -23,7 +24,8 @@ fn Layout.change(edit self, rank: Int, height: Length?) -> List<Size> {
   if height is some(new_height) {
     @positions[@reading_order[rank]].height = new_height
   } else {
-    _ = @reading_order.remove(rank)
+    number = @reading_order.remove(rank)
+    _ = @turns.remove(@turns.partition_point(turn => turn.number < number))
     _ = slacks.remove(0)
   }
 

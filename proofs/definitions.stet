@@ -145,16 +145,30 @@ spec fn Layout.numbers_on_show(self) -> [Int] {
   range_list(0, @positions.size).filter(number => @shows(number))
 }
 
+spec fn Layout.has_removed_any(self) -> Bool { @reading_order.size < @positions.size }
+
+// Whether there's a turn for each of these numbers and no other, in ascending order.
+spec fn are_turns_of(turns: [Turn], numbers: [Size]) -> Bool {
+  (every turn in turns { numbers.has(turn.number) })
+    and (every number in numbers {
+      any turn in turns { turn.number == number }
+    })
+    and every j in 0..turns.size {
+      every i in 0..j { turns[i].number < turns[j].number }
+    }
+}
+
 spec fn Layout.got_its_side(self, number: Int) -> Bool {
   0 <= number < @positions.size and @positions[number].is_at_edge_for(@asked[number], @grid)
 }
 
 // Whether the next card, if it went here, would either get any side that it asks for, or follow 13
-// cards on show of which 12 got theirs.
+// cards on show of which 12 got theirs. Until a card is removed, those have to be the latest 12.
 spec fn Layout.is_fair_to(self, card: Card, p: Position) -> Bool {
+  among = if @has_removed_any() { 13 } else { 12 }
   card.side is none
     or p.is_at_edge_for(card, @grid)
-    or latest(@numbers_on_show(), 13).count(number => @got_its_side(number)) >= 12
+    or latest(@numbers_on_show(), among).count(number => @got_its_side(number)) >= 12
 }
 
 spec fn latest<T: Exact>(items: [T], count: Size) -> [T] { items[max(items.size - count, 0)..] }

@@ -72,11 +72,12 @@ proof fn near_turn_counts_cards(layout: Layout, column: Int, y: Int, distance: S
 // The columns and the cards agree on which column is stranded.
 proof fn strands_the_same_column(layout: Layout) {
   claim every c in 0..layout.columns.size { layout.scene().is_stranded(c) == layout.is_stranded(c) }
+  claim every c in 0..layout.columns.size { layout.scene().is_lagging(c) == layout.is_lagging(c) }
 
   scene = layout.scene()
   distance = min(layout.max_distance, most_past_shortest)
   prove every c in 0..layout.columns.size { scene.end_of(c) == layout.columns[c].end }
-  prove every c in 0..layout.columns.size { scene.is_stranded(c) == layout.is_stranded(c) } by {
+  prove every c in 0..layout.columns.size { scene.is_lagging(c) == layout.is_lagging(c) } by {
     near_turn_counts_cards(layout, c, layout.columns[c].end, distance)
   }
 }

@@ -1,15 +1,28 @@
-// The rules for where a card goes and how it slides. They go only by the cards that are shown, in
-// any order, and one count. They know nothing of the columns that the code keeps. Nothing here
-// runs.
+// The rules for where a card goes and how it slides. They go only by the cards that are shown, and
+// what's remembered of their turns and of the latest removal. They know nothing of the columns that
+// the code keeps. Nothing here runs.
 
 part of masonry
 
-// What's on show when a card's turn comes, and how many cards in a row have just kept to a side
-// that left out a stranded column.
-spec data Scene { cards: [Position], grid: Grid, max_distance: Int, passes: Int }
+// What's on show when a card's turn comes. The last three fields are as Layout describes them.
+spec data Scene {
+  cards: [Position],
+  grid: Grid,
+  max_distance: Int,
+  turns: [Turn],
+  left_stranded: Int?,
+  placeholder: Size?,
+}
 
 spec fn Layout.scene(self) -> Scene {
-  Scene { cards: @shown(), grid: @grid, max_distance: @max_distance, passes: @passes }
+  Scene {
+    cards: @shown(),
+    grid: @grid,
+    max_distance: @max_distance,
+    turns: @turns,
+    left_stranded: @left_stranded,
+    placeholder: @placeholder,
+  }
 }
 
 // Whether a new card at this place would be read ahead of at most `distance` of the cards.
@@ -55,27 +68,19 @@ spec fn Scene.is_highest_allowed(self, p: Position, side: Side?) -> Bool {
 }
 
 // The y at which a card would go at the end of a column, which is a gap below its lowest card.
-spec fn Scene.end_of(self, column: Int) -> Int {
-  decreases @cards.size
-  claim result >= 0
-  claim every p in @cards {
-    if p.covers(column) { p.y + p.height + @grid.gap <= result }
-  }
-
-  claim result == 0 or any p in @cards { p.covers(column) and p.y + p.height + @grid.gap == result }
-
-  last = @cards.last() else return 0
-  end = Scene { ..self, cards: @cards[..@cards.size - 1] }.end_of(column)
-  if last.covers(column) { max(end, last.y + last.height + @grid.gap) } else { end }
-}
+spec fn Scene.end_of(self, column: Int) -> Int { end_under(@cards, column, 1, @grid.gap) }
 
 // Whether this is the leftmost of the shortest columns, and a card at its end would be read ahead
 // of more than `max_distance` cards, or more than 12.
-spec fn Scene.is_stranded(self, column: Int) -> Bool {
+spec fn Scene.is_lagging(self, column: Int) -> Bool {
   0 <= column < @grid.column_count
     and every c in 0..@grid.column_count { @end_of(column) <= @end_of(c) }
     and every c in 0..column { @end_of(column) < @end_of(c) }
     and not @is_near_turn(column, @end_of(column), min(@max_distance, 12))
+}
+
+spec fn Scene.is_stranded(self, column: Int) -> Bool {
+  if @left_stranded is some(left) { column == left } else { @is_lagging(column) }
 }
 
 spec fn Scene.covers_stranded(self, column: Int, span: Int) -> Bool {
@@ -95,13 +100,33 @@ spec fn Scene.is_pass(self, card: Card) -> Bool {
   }
 }
 
+// Whether the latest 12 cards on show are all passes.
+spec fn Scene.has_12_passes(self) -> Bool { latest(@turns, 12).count(turn => turn.is_pass) >= 12 }
+
 // A card gets the side that it asks for, unless that would be the 13th pass in a row.
 spec fn Scene.side_for(self, card: Card) -> Side? {
-  if @is_pass(card) and @passes == 12 { none } else { card.side }
+  if @is_pass(card) and @has_12_passes() { none } else { card.side }
 }
 
-spec fn Scene.passes_after(self, card: Card) -> Int {
-  if @is_pass(card) and @side_for(card) is not none { @passes + 1 } else { 0 }
+// Whether this remembers what it should, if it's `before` with one more card.
+spec fn Layout.remembers(self, before: Layout, card: Card) -> Bool {
+  opaque
+
+  number = before.positions.size
+  is_pass = before.scene().is_pass(card) and before.scene().side_for(card) is not none
+  is_first = before.placeholder == number
+  p = @positions.get(number) else return false
+  is_rescue =
+    before.left_stranded is some(c) and p.covers(c) and not (is_first and card.side is none)
+  @turns == before.turns + [Turn { number, is_pass }]
+    and @placeholder == (if is_first and card.side is not none { none } else { before.placeholder })
+    and @left_stranded == (if is_rescue { none } else { before.left_stranded })
+}
+
+// Whether just the column that lags is stranded, and the next card may be a placeholder.
+spec fn Layout.expects_a_placeholder(self) -> Bool {
+  @placeholder == @positions.size
+    and every c in 0..@grid.column_count { (@left_stranded == c) == @scene().is_lagging(c) }
 }
 
 // Whether a card took the leftmost of the equally high places on its side that cover a stranded
@@ -147,7 +172,13 @@ spec fn Layout.slack_of(self, number: Int) -> Int {
 // Whether this is `before` after one card was given a height, or was removed if that's none.
 spec fn Layout.is_changed_from(self, before: Layout, target: Int, height: Length?) -> Bool {
   @positions.size == before.positions.size
-    and @passes == before.passes
+    and @asked == before.asked
+    and @turns
+      == (if height is none {
+        before.turns.filter(turn => turn.number != target)
+      } else {
+        before.turns
+      })
     and every number, was in before.positions {
       now = @positions[number]
       now.is_in_line_with(was)

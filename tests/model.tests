@@ -47,8 +47,8 @@ data History {
   // Every card that was appended, by number.
   cards: List<Card> = [],
 
-  // How many cards in a row have kept to a side that left out a stranded column.
-  passes: Int = 0,
+  // The numbers of those that kept to a side that left out a stranded column.
+  passes: List<Int> = [],
   latest_removal: Removal? = none,
 }
 
@@ -67,14 +67,23 @@ fn History.stranded(self, rules: Rules, shown: Spots) -> Int? {
   lagging(rules, shown.values())
 }
 
+fn History.passes_in_a_row(self, shown: Spots) -> Int {
+  var count = 0
+  for number in shown.keys().sorted() {
+    count = if @passes.has(number) { count + 1 } else { 0 }
+  }
+
+  count
+}
+
 fn next_spot(rules: Rules, shown: Spots, card: Card, edit history: History) -> Spot {
   placed = shown.values()
   span = min(card.span, rules.columns)
   stranded = history.stranded(rules, shown)
   from_edge = stranded.map(c => if card.side == :left { c } else { rules.columns - 1 - c })
   is_pass = card.side is not none and from_edge is some(columns) and columns >= span
-  side = if is_pass and history.passes == 12 { none } else { card.side }
-  history.passes = if is_pass and side is not none { history.passes + 1 } else { 0 }
+  side = if is_pass and history.passes_in_a_row(shown) >= 12 { none } else { card.side }
+  if is_pass and side is not none { history.passes.push(history.cards.size) }
   history.cards.push(card)
 
   var y = 0

@@ -102,12 +102,27 @@ test "no side gives way while the sides keep every column growing" {
   for number, p in layout.positions { expect p.column == number % 2 * 2 }
 }
 
-test "a change neither hastens nor delays the card whose side gives way" {
+test "a new height neither hastens nor delays the card whose side gives way" {
   var layout = laid_out(List.filled(20, left(100)))
-  _ = layout.set_height(3, 500)
-  _ = layout.remove(19)
+  _ = layout.set_height(each(3, 19), 500)
   layout.append(List.filled(10, left(100)))
   expect numbers_outside(layout, 0) == [26]
+}
+
+test "a removal only delays the card whose side gives way if it takes one of the 12" {
+  (removed, gives_way) = each((13, 26), (14, 27), (19, 27))
+  var layout = laid_out(List.filled(20, left(100)))
+  _ = layout.set_height(3, 500)
+  _ = layout.remove(removed)
+  layout.append(List.filled(25, left(100)))
+  expect numbers_outside(layout, 0) == [gives_way, gives_way + 13]
+}
+
+test "removing a card with no side joins the runs before and after it" {
+  var layout = laid_out(List.filled(22, left(100)) + [plain(1)] + List.filled(8, left(100)))
+  _ = layout.remove(22)
+  layout.append(List.filled(5, left(100)))
+  expect numbers_outside(layout, 0) == [22, 31]
 }
 
 test "a notice keeps its side, however many were shown and removed before it" {

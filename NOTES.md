@@ -29,6 +29,8 @@ None.
     exception is for rule 9: if 12 cards in a row have kept to a side that leaves out a stranded
     column, and the next would too, it's placed as if it had no side. The count then starts again.
 15. Asking for a side never changes a card's width or height, and moves no earlier card.
+16. A card misses its side only if at least 12 of the latest 13 cards on show asked for a side and got
+    it.
 
 ## Other rules
 - A card's distance from its turn is counted in places of the reading order, and not in pixels. It's
@@ -46,7 +48,8 @@ None.
 - Of several equally high places, a new card takes the leftmost. But a place that covers a stranded
   column comes first. That keeps it growing among wide cards.
 - The 12 cards in a row of rule 14 are the latest that are on show, across batches. A removed card
-  neither counts nor breaks the row, and a new height changes nothing.
+  neither counts nor breaks the row, and a new height changes nothing. The placeholder is passed over
+  in the same way, even while it's on show.
 - Once placed, a card with a side is like any other, and doesn't reserve its side.
 - If the top of a hole is too far from a card's turn, the card may still take a lower part of it,
   with blank space above. That's level with the last card that it mustn't pass, or a pixel lower if

@@ -396,11 +396,13 @@ fn Layout.side_for(self, card: Card) -> Side? {
   if @would_pass_stranded(card) and @has_waited_too_long() { none } else { card.side }
 }
 
-// Returns whether the latest 12 cards on show are all passes.
+// Returns whether the latest 12 cards on show, leaving out the placeholder, are all passes.
 fn Layout.has_waited_too_long(self) -> Bool {
   claim result == @scene().has_12_passes()
 
-  @turns.last_items(most_passes).count(turn => turn.is_pass) >= most_passes
+  has_placeholder = @turns.last_items(most_passes).any(turn => turn.number == @placeholder)
+  among = if has_placeholder { most_passes + 1 } else { most_passes }
+  @turns.last_items(among).count(turn => turn.is_pass) >= most_passes
 }
 
 // Returns whether a card asks for a side that leaves out a stranded column.

@@ -101,7 +101,10 @@ spec fn Scene.is_pass(self, card: Card) -> Bool {
 }
 
 // Whether the latest 12 cards on show are all passes.
-spec fn Scene.has_12_passes(self) -> Bool { latest(@turns, 12).count(turn => turn.is_pass) >= 12 }
+spec fn Scene.has_12_passes(self) -> Bool {
+  has_placeholder = any turn in latest(@turns, 12) { turn.number == @placeholder }
+  latest(@turns, if has_placeholder { 13 } else { 12 }).count(turn => turn.is_pass) >= 12
+}
 
 // A card gets the side that it asks for, unless that would be the 13th pass in a row.
 spec fn Scene.side_for(self, card: Card) -> Side? {

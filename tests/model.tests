@@ -69,7 +69,7 @@ fn History.stranded(self, rules: Rules, shown: Spots) -> Int? {
 
 fn History.passes_in_a_row(self, shown: Spots) -> Int {
   var count = 0
-  for number in shown.keys().sorted() {
+  for number in shown.keys().filter(n => not @may_be_placeholder(n)).sorted() {
     count = if @passes.has(number) { count + 1 } else { 0 }
   }
 
@@ -350,10 +350,11 @@ test "long feeds with sides match the model" {
 test "loaders that remove a placeholder match the model" {
   columns = each(3, 5)
   max_distance = each(0, 4, 12)
+  side: Side? = each(none, some(Side.left), some(Side.right))
   var rng = random.new(columns + max_distance), calls = List<Call>(), count = 0
   for _ in 0..20 {
     placeholder = Card { height: 2, span: 1 + rng.below(columns) }
-    card = Card { height: 1 + rng.below(3), span: 2 }
+    card = Card { height: 1 + rng.below(3), span: 2, side }
     batch = [placeholder] + List.filled(rng.below(6), card)
     calls.push(:append(batch))
     calls.push(:change(count, none))

@@ -125,6 +125,15 @@ test "removing a card with no side joins the runs before and after it" {
   expect numbers_outside(layout, 0) == [22, 31]
 }
 
+test "of the cards with no side, just the first after a removal leaves a run unbroken" {
+  (later, outside) = each(([plain(1), left(100)], [20, 27]), ([left(100), plain(1)], [21, 34]))
+  var layout = laid_out(List.filled(20, left(100)))
+  _ = layout.remove(0)
+  layout.append(later)
+  layout.append(List.filled(15, left(100)))
+  expect numbers_outside(layout, 0) == outside
+}
+
 test "a notice keeps its side, however many were shown and removed before it" {
   (cards, max_distance, y) =
     each((List.filled(1, plain(100)) + [left(100)], 0, 220), (List.filled(20, left(100)), 12, 2200))

@@ -256,9 +256,9 @@ pub fn Layout.remove(edit self, number: Int) -> List<Size> fails Refusal {
   claim @height() <= (old self).height() + most_rows
 
   moved = @change(@rank_to_change(number), none)
-  proof strands_the_same_column(self)
   @left_stranded = @lagging_column()
   @placeholder = @positions.size
+  proof strands_the_same_column(self)
   moved
 }
 
@@ -334,6 +334,7 @@ fn Layout.add(edit self, card: Card) {
   position = @position_for(card)
   bottom = position.y.checked_add(card.height + @grid.gap) else too_tall()
   proof follows_the_rules(self, position, @scene().side_for(card))
+  proof gives_way_fairly(self, card, position)
 
   spec before = self
   rank = @rank_of(position)

@@ -111,3 +111,41 @@ proof fn breaks_ties(layout: Layout, new: Position, side: Side?, stranded: Int?)
     accepts_what_is_allowed(layout, other, new.span, new.y, new.height)
   }
 }
+
+// The latest turns are those of the latest cards on show, and each pass among them got its side.
+proof fn passes_got_their_sides(layout: Layout, among: Size) {
+  spec turns = latest(layout.turns, among)
+  spec numbers = latest(layout.numbers_on_show(), among)
+
+  claim turns.count(turn => turn.is_pass) <= numbers.count(number => layout.got_its_side(number))
+
+  in_turn = layout.turns.map(turn => Int(turn.number))
+  prove every n in in_turn { layout.numbers_on_show().has(n) } by {
+    prove layout.shows(n) and range_list(0, layout.positions.size)[n] == n
+  }
+
+  same_members_sorted(in_turn, layout.numbers_on_show(), (m, n) => m < n)
+  counts_each_pass(layout, turns, numbers)
+}
+
+proof fn counts_each_pass(layout: Layout, turns: [Turn], numbers: [Int]) {
+  require turns.size == numbers.size
+  require every i, turn in turns {
+    if turn.is_pass { layout.got_its_side(numbers[i]) }
+  }
+
+  decreases turns.size
+  claim turns.count(turn => turn.is_pass) <= numbers.count(number => layout.got_its_side(number))
+
+  if turns.size > 0 { counts_each_pass(layout, turns[..turns.size - 1], numbers[..turns.size - 1]) }
+}
+
+// A card that's on the side that the rules give it is treated fairly.
+proof fn gives_way_fairly(layout: Layout, card: Card, new: Position) {
+  require new.is_on(layout.grid)
+  require is_on_side(new.column, new.span, layout.scene().side_for(card), layout.grid)
+  claim layout.is_fair_to(card, new)
+
+  passes_got_their_sides(layout, 12)
+  passes_got_their_sides(layout, 13)
+}

@@ -1,7 +1,15 @@
 # Notes
 
 ## Open questions
-None.
+- **Should a card give up the highest place so that every loader with a placeholder stops?** They were
+  all meant to, but for a few that clashes with rules 5 and 16, which are kept. Take four columns and
+  a distance of 0. Each round shows a placeholder 40 high with a span of 2, appends three cards, and
+  removes it. The cards are 100 high with a span of 2, 100 high with a span of 3 on the right, and 10
+  high with a span of 2 on the right. Only the placeholder ever reaches the first column. After the
+  first round there are no ties, and no side may give way, so no rule about stranded columns or the
+  count can help. README.md has a second example, which turns on a tie going to the leftmost place,
+  and says which loaders do stop. The alternative is to send a card with no side to a stranded column
+  even when there's a higher place.
 
 ## Rules that must always hold
 1. After any mix of appends, height changes and removals, cards stay a gap apart and inside the
@@ -16,7 +24,8 @@ None.
    to right.
 7. The reported end of the shortest column is where that column's lowest card really ends.
 8. A card gets the width that `card_width` gave for it before it was appended.
-9. The shortest column keeps growing as cards are appended, whatever `max_distance` is.
+9. The shortest column keeps growing as cards are appended, whatever `max_distance` is. So it does if
+   each round removes a placeholder, within the limit in README.md's "Which loaders stop".
 10. A change, which is a new height or a removal, never moves a card sideways or past another in its
     column. It reports exactly the cards that it moved.
 11. After a change, every remaining card is exactly as far below its resting place as it was just

@@ -108,7 +108,9 @@ or end with `..`.
 would never grow. So once 12 cards in a row have kept to a side that leaves out a *stranded* column,
 which is the shortest one when it's far behind (see NOTES.md), the next that would is placed as if it
 had no side. In three columns of equal cards that all ask for the left, that's cards 26, 39, 52 and
-so on. It never happens while at least one card in every 13 has no side.
+so on. Only cards that are still on show count. The first card after the latest removal doesn't break
+the row if it has no side, since it may be a loader's placeholder. Leaving that one out, no side gives
+way while at least one card in every 13 on show has none.
 
 If more cards ask for a side than its column's share, that column runs ever further ahead, and the
 other cards cost more, since they're read ahead of much of the feed. In five columns with half of
@@ -130,6 +132,26 @@ A change's cost goes with the cards that are read after the changed one, whether
 and with any that a card slides up past. With a million cards, a thousand changes among the last
 hundred take about 3 ms in all, and one change to the first card takes about 80 ms.
 
+## Which loaders stop
+
+A loader appends batches until `shortest_column_end()` is far enough down. One that removes no cards
+is sure to stop, whatever the cards, the columns and `max_distance` are.
+
+A loader may also show one placeholder with no side in each round, such as a "Loading…" bar, and
+remove it before it asks where the shortest column ends. If that's all it removes, it's sure to stop
+in any of these cases:
+- It removes the placeholder before the batch, or only appends it after the batch.
+- The placeholder covers one column, or all of them.
+- No card has a side, or they all have the same side and span.
+
+That's tested, and not proved. The layout may differ from the one with no placeholder.
+
+**Nothing can help a caller who removes every card that reaches the shortest column.** Outside those
+cases, the placeholder can be the only card that does. In three columns with a `max_distance` of 0,
+let each round append a placeholder with a span of 2, a card on the left and an equal one with no
+side, and then remove the placeholder. The middle column stays empty for good. It can happen at other
+distances too, so give any such loader a limit on its rounds.
+
 ## What's proved
 
 After any mix of appends, height changes and removals:
@@ -147,8 +169,9 @@ For every batch, whatever came before it:
 - A card that fills a hole is read ahead of at most `max_distance` earlier cards, not counting
   removed ones. That's when it's placed: a later change can slide it further ahead.
 - A card on the left starts in the first column, and one on the right ends in the last, unless its
-  side gives way, as "Keeping to a side" describes. That can only happen if the 12 cards appended
-  before it all asked for a side and got it, even if they've since been removed.
+  side gives way, as "Keeping to a side" describes. That can only happen if at least 12 of the latest
+  13 cards still on show asked for a side and got it. If no card has been removed, it takes all of
+  the latest 12.
 - Each card is placed as high as those rules allow, among the cards as they then stand. For one that
   keeps to a side, that's in the columns of that side.
 - Of several equally high places, it takes the leftmost that covers a stranded column, or else just
@@ -161,7 +184,8 @@ For every change:
   or removed, and none is renumbered.
 - No card moves sideways, or past another in its column.
 - Every remaining card is exactly as far below its resting place as it was.
-- It doesn't reset or add to the count of 12 cards after which a side gives way.
+- A removal takes just that card out of the count of 12 after which a side gives way, and a new
+  height leaves the count alone.
 - It returns exactly the cards whose top moved, in ascending order.
 - Changing a height and then changing it back, with nothing in between, restores the layout exactly.
   So later cards land where they would have.
@@ -189,8 +213,8 @@ batches and about changing back are in proved.stet.
 - The example above. test/readme.sh runs it in a new program, and compares what it prints.
 - That the shortest column keeps growing, so that a loader stops. The tests let it fall behind the
   tallest by 12 cards, or `max_distance` if that's less, and one more for each column. After changes,
-  they only require it to catch up. With sides, it may fall any distance behind, and they only
-  require a loader to stop.
+  they only require it to catch up. With sides or a placeholder, they only require a loader to
+  stop, and with sides it may fall any distance behind.
 - How tightly cards with no side pack. test/large.stet requires a million random cards and their gaps
   to cover 97% of the area. It prints how long they take, but nothing checks that. Nothing checks the
   packing with sides, and it's looser when one side runs ahead, since holes elsewhere are then beyond

@@ -137,7 +137,9 @@ proof fn counts_each_pass(layout: Layout, turns: [Turn], numbers: [Int]) {
   decreases turns.size
   claim turns.count(turn => turn.is_pass) <= numbers.count(number => layout.got_its_side(number))
 
-  if turns.size > 0 { counts_each_pass(layout, turns[..turns.size - 1], numbers[..turns.size - 1]) }
+  if turns.size > 0 {
+    counts_each_pass(layout, turns[..turns.size - 1], numbers[..turns.size - 1])
+  }
 }
 
 // A card that's on the side that the rules give it is treated fairly.

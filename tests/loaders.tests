@@ -58,6 +58,27 @@ test "with no placeholder, a loader stops after 20 wide cards, or 280 on the lef
   expect layout.reading_order.size == count
 }
 
+// This is the limit that README.md gives, and NOTES.md's open question.
+test "a wide placeholder can be all that reaches a column, unless it's removed before the batch" {
+  narrow: List<Card> = [Card { height: 100, side: :left }, Card { height: 100 }]
+  wide: List<Card> = [
+    Card { height: 100, span: 2 },
+    Card { height: 100, span: 3, side: :right },
+    Card { height: 10, span: 2, side: :right },
+  ]
+
+  (columns, batch) = each((3, narrow), (4, wide))
+  start = empty(columns, max_distance: 0)
+  var layout = copy start
+  for _ in 0..100 {
+    play_round(edit layout, :show_load_remove, placeholder(2), batch)
+  }
+
+  expect layout.shortest_column_end() == 0
+
+  expect_stops(start, :show_remove_load, placeholder(2), batch, most: 100)
+}
+
 type Few = Int where 1 <= it <= 9
 type BatchSize = Int where 1 <= it <= 30
 

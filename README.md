@@ -89,11 +89,22 @@ demo/main.stet loads a feed until it fills a screen, and draws it. Build it with
   or for longer beside a very tall card. A loader that waits for it loads those cards too.
 - When the container's width changes, make a new layout and append the cards again.
 
-A million cards in five columns take about half a second. A card's cost grows with the number of
-columns times its span, with the holes within `max_distance` of it, and with the cards that it's read
-ahead of. So the feed's length hardly matters unless one side runs ahead, as described below, or
-`max_distance` is as large as the feed. In that last case every old hole is searched, and 100,000
-cards take a quarter of a second, but a million about 20 s.
+A card's cost grows with the number of columns times its span, with the holes within `max_distance`
+of it, and with the cards that it's read ahead of. So the feed's length hardly matters unless one side
+runs ahead, as described below, or `max_distance` is as large as the feed. In that last case every old
+hole is searched, and the time is about quadratic.
+
+These times are from a native build on one machine, with batches of 50 and random heights from 60 to
+399. The *mixed feed* has five columns, a fifth of its cards two wide, and the rest one wide.
+
+| Feed | `max_distance` | 100,000 cards | A million |
+|-|-|-|-|
+| The mixed feed | 12 | 0.05 s | 0.6 s |
+| The mixed feed | The feed's length | 0.7 s | 85 s |
+| The mixed feed, with every tenth card on the right | 12 | 0.05 s | 0.6 s |
+| The mixed feed, with every other card on the left | 12 | 0.2 s | 19 s |
+| Spans of 3 to 6 in 12 columns | 12 | 0.3 s | 4 s |
+| Spans of 3 to 6 in 12 columns | The feed's length | 14 s | Not measured |
 
 ## Keeping to a side
 
@@ -113,9 +124,7 @@ the row if it has no side, since it may be a loader's placeholder. Leaving that 
 way while at least one card in every 13 on show has none.
 
 If more cards ask for a side than its column's share, that column runs ever further ahead, and the
-other cards cost more, since they're read ahead of much of the feed. In five columns with half of
-the cards on the left, 100,000 take 0.2 s, but a million about 20 s. With a tenth on the right, a
-million take no longer than with none.
+other cards cost more, since they're read ahead of much of the feed.
 
 ## Changing and removing cards
 
@@ -129,8 +138,17 @@ Both calls fail with a `Refusal`, and change nothing, if the number was never gi
 (`:no_such_card(number)`) or is a removed card's (`:removed(number)`).
 
 A change's cost goes with the cards that are read after the changed one, whether they move or not,
-and with any that a card slides up past. With a million cards, a thousand changes among the last
-hundred take about 3 ms in all, and one change to the first card takes about 80 ms.
+and with any that a card slides up past. With a million cards of the mixed feed, a thousand changes
+among the last hundred take about 3 ms in all, and one change to the first card takes about 80 ms.
+
+**Correcting every guessed height of a long feed takes quadratic time.** Appending the mixed feed and
+then setting each height in order takes 0.02 s for 1,000 cards, 2 s for 10,000 and 18 s for 30,000. So
+correct each batch before you append the next.
+
+**Changes and removals loosen the packing,** since cards only slide and are never placed again. Of the
+area that 2,000 cards of the mixed feed take, they and their gaps cover 97%. If each batch is appended
+with a guess of 230 and then corrected, that's 94% with batches of 20, and 87% with batches of 1,000.
+Removing a random tenth of the cards leaves 91%, and removing half leaves 77%.
 
 ## Which loaders stop
 
@@ -217,8 +235,8 @@ batches and about changing back are in proved.stet.
   stop, and with sides it may fall any distance behind.
 - How tightly cards with no side pack. test/large.stet requires a million random cards and their gaps
   to cover 97% of the area. It prints how long they take, but nothing checks that. Nothing checks the
-  packing with sides, and it's looser when one side runs ahead, since holes elsewhere are then beyond
-  `max_distance`.
+  packing after changes or with sides. It's looser when one side runs ahead, since holes elsewhere are
+  then beyond `max_distance`.
 - The cost of a change. test/large.stet allows half a second for a thousand changes among the last
   hundred cards of a million, none of which has a side.
 - The demo.

@@ -238,7 +238,8 @@ batches and about changing back are in proved.stet.
   packing after changes or with sides. It's looser when one side runs ahead, since holes elsewhere are
   then beyond `max_distance`.
 - The cost of a change. test/large.stet allows half a second for a thousand changes among the last
-  hundred cards of a million, none of which has a side.
+  hundred cards of a million, none of which has a side. It allows 30 s to show and remove a million
+  notices, which takes under a second.
 - The demo.
 
 As a check on the claims themselves, tests/model.tests compares whole layouts with a slow model

@@ -72,6 +72,18 @@ fn change_the_end(edit layout: Layout, gap: Int) {
   _ = check(layout, gap)
 }
 
+// Shows and removes a notice again and again. Those that are gone mustn't slow down the later ones.
+fn flash_notices(edit layout: Layout) {
+  start = Clock.monotonic()
+  for _ in 0..1_000_000 {
+    layout.append([Card { height: 40, side: :left }])
+    _ = layout.remove(layout.positions.size - 1)
+    if Clock.monotonic() - start > 30s { fail Broken { reason: "the notices took over 30 s" } }
+  }
+
+  Console.print("  a million notices come and go in {Clock.monotonic() - start}")
+}
+
 // Makes the first card as tall as can be, puts it back, and removes it.
 fn change_the_top(edit layout: Layout, gap: Int) {
   before = copy layout
@@ -108,7 +120,8 @@ fn main() {
 
   // One side runs far ahead here, so the other cards are read ahead of much of the feed.
   _ = run("half on the left", screen, with_sides(feed(100_000), :left, 2))
-  _ = run("all on the left", screen, with_sides(feed(100_000), :left, 1))
+  var (leaning, _) = run("all on the left", screen, with_sides(feed(100_000), :left, 1))
+  flash_notices(edit leaning)
 
   _ = run("any distance", Options { ..screen, max_distance: 1_000_000 }, feed(50_000))
 

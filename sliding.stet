@@ -143,7 +143,6 @@ fn put_back(
 
     number = order[rank]
     p = positions[number]
-    prove p == (old positions)[number]
     resting_y = tallest_end(columns[p.column..p.column + p.span])
     proof tallest_end_is_end_under(columns, placed, p.column, p.span, gap)
     prove p == cards[rank]

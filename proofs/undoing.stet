@@ -67,6 +67,7 @@ proof fn same_slacks_are_same_tops(a: Layout, b: Layout, count: Int) {
       if in_b.is_below(p) { in_a.is_below(p) and a.shown().has(p) }
     }
 
+    // The same cards are above it in both, so it rests in the same place.
     prove resting_place(a.shown(), in_a, a.grid.gap) == resting_place(b.shown(), in_b, b.grid.gap)
   }
 }
@@ -78,9 +79,6 @@ proof fn same_cards_are_same_layout(a: Layout, b: Layout) {
   require a.positions == b.positions
   require every number in 0..a.positions.size { a.shows(number) == b.shows(number) }
   claim identical(a, b)
-
-  prove every n in b.reading_order { b.shows(n) and a.shows(n) and a.reading_order.has(n) }
-  prove every n in a.reading_order { a.shows(n) and b.shows(n) and b.reading_order.has(n) }
 
   same_members_sorted(
     a.reading_order,

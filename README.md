@@ -162,7 +162,8 @@ in any of these cases:
 - The placeholder covers one column, or all of them.
 - No card has a side, or they all have the same side and span.
 
-That's tested, and not proved. The layout may differ from the one with no placeholder.
+That's tested, and not proved. The layout may differ from the one with no placeholder, and among cards
+with sides the loader may fetch about twice as many.
 
 **Nothing can help a caller who removes every card that reaches the shortest column.** Outside those
 cases, the placeholder can be the only card that does. In three columns with a `max_distance` of 0,

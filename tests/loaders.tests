@@ -96,13 +96,16 @@ fn pattern(seed: Int, columns: Int) -> List<Card> {
 }
 
 fn Loader.expect_stops(self, order: Order, feed: [Card]) {
+  // One card in 13 is free to leave its side. But a placeholder on show can then hide the other
+  // short columns, until one card is level with its end and 13 more lie past that.
+  one_in = if order == :show_load_remove { 13 + 14 } else { 13 }
   for max_distance in [0, 3, 12, 1000] {
     var layout = empty(@columns, max_distance)
 
-    // A column needs 10 cards at most, once 13 lie past it, and one card in 13 is free to go there.
+    // A column needs 10 cards at most, once 13 lie past it.
     while layout.shortest_column_end() < 190 {
       loaded = layout.reading_order.size
-      expect loaded < 13 * (10 * @columns + 13)
+      expect loaded < one_in * (10 * @columns + 13)
       batch = List.filled_by(@batch_size, at => feed[(loaded + at) % feed.size])
       play_round(edit layout, order, placeholder(@span, 10 * @tens), batch)
     }
@@ -147,4 +150,9 @@ test "any loader stops if its cards all have the same side and span" (
 ) {
   feed = pattern(seed, loader.columns).map(card => Card { ..card, span, side })
   for order in Order.all { loader.expect_stops(order, feed) }
+}
+
+test "a loader stops though its bar only lets a side give way in every other round" {
+  loader = Loader { columns: 4, span: 4, tens: 1, batch_size: 12 }
+  loader.expect_stops(:show_load_remove, [Card { height: 10, side: :right }])
 }

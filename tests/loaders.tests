@@ -58,7 +58,8 @@ test "with no placeholder, a loader stops after 20 wide cards, or 280 on the lef
   expect layout.reading_order.size == count
 }
 
-// This is the limit that README.md gives, and NOTES.md's open question.
+// This is the limit that README.md gives. In three columns, it turns on a tie going to the leftmost
+// place. In four, there are no ties after the first round, and each card keeps its highest place.
 test "a wide placeholder can be all that reaches a column, unless it's removed before the batch" {
   narrow: List<Card> = [Card { height: 100, side: :left }, Card { height: 100 }]
   wide: List<Card> = [

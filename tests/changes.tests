@@ -140,6 +140,66 @@ test "a removed card's number is refused, though another card has slid into its 
   expect layout.height() == 520 and layout.shortest_column_end() == 460
 }
 
+test "a removed card keeps its last position through later changes" {
+  cards = List.filled(3, small(100)) + [small(50), Card { height: 30, side: :left }]
+  var layout = laid_out(3, cards, gap: 10)
+  expect layout.remove(3) == [4]
+  expect layout.set_height(0, 200) == [4] and places(layout)[4] == (0, 210)
+  expect places(layout)[3] == (0, 110) and layout.positions[3].height == 50
+}
+
+test "a card keeps the blank above it when all the others are gone" {
+  on_left = List.filled(2, Card { height: 100, side: :left })
+  cards = [small(1000)] + on_left + [wide(100, span: 3), small(50)]
+  var layout = laid_out(3, cards, gap: 10, max_distance: 2)
+  expect places(layout)[4] == (1, 1010)
+
+  for number in 0..4 { _ = layout.remove(number) }
+  expect places(layout)[4] == (1, 1010)
+  expect layout.height() == 1060 and layout.shortest_column_end() == 0
+
+  layout.append([small(60)])
+  expect places(layout)[5] == (0, 0) and layout.reading_order == [5, 4]
+}
+
+// Returns three columns, in which a removal has just left the last one stranded.
+fn stranded_by_a_removal() -> Layout {
+  var layout = laid_out(3, List.filled(3, wide(100)), gap: 10, max_distance: 0)
+  _ = layout.remove(2)
+  expect places(layout)[..2] == [(0, 0), (0, 110)]
+  layout
+}
+
+fn bar() -> Card { wide(40, span: 9) }
+
+test "a placeholder doesn't end the stranding, and the next card to cover the column does" {
+  var layout = stranded_by_a_removal()
+  layout.append([bar(), wide(100), wide(100)])
+  expect places(layout)[3..] == [(0, 220), (1, 270), (0, 380)]
+}
+
+test "a card with a side is no placeholder" {
+  var layout = stranded_by_a_removal()
+  layout.append([Card { ..bar(), side: :left }, wide(100)])
+  expect places(layout)[3..] == [(0, 220), (0, 270)]
+}
+
+test "another removal works out the stranding afresh" {
+  var layout = stranded_by_a_removal()
+  layout.append([bar()])
+  expect layout.remove(0) == [1, 3]
+  layout.append([wide(100)])
+  expect places(layout)[4] == (0, 160)
+}
+
+test "a new height doesn't work out the stranding afresh" {
+  var layout = stranded_by_a_removal()
+  layout.append([bar()])
+  expect layout.set_height(0, 50) == [1, 3]
+  layout.append([wide(100)])
+  expect places(layout)[4] == (1, 220)
+}
+
 type Few = Int where 1 <= it <= 8
 
 test "a loader still stops after changes have left the columns uneven" (

@@ -90,6 +90,13 @@ test "a side gives way for one card, after 12 in a row have left out a stranded 
   expect numbers_outside(laid_out(List.filled(30, right(100)), max_distance: 0), 2) == [13, 26]
 }
 
+test "both sides count toward the same 12" {
+  cards = List.filled_by(16, number => if number % 2 == 0 { left(100) } else { right(100) })
+  layout = laid_out(cards, max_distance: 0)
+  for number in 0..14 { expect layout.positions[number].column == number % 2 * 2 }
+  expect places(layout)[14..] == [(1, 0), (2, 770)]
+}
+
 test "no side gives way while one card in 13 has none" {
   var layout = laid_out([], max_distance: each(0, 12))
   for _ in 0..20 { layout.append(List.filled(12, right(100)) + [plain(1)]) }

@@ -6,21 +6,14 @@ pub module
 
 must only panic explicitly
 
-part sliding, proofs/definitions, proofs/lemmas, proofs/rules, proofs/stacking, proofs/undoing
+part placing, sliding, stranding
+part proofs/definitions, proofs/lemmas, proofs/rules, proofs/stacking, proofs/undoing
 
 import ./column {
   Column, ends_at_last_taken_row, first_shared_fit, occupy_all, same_room_is_same_column, shortest,
   tallest_end, vacate_all,
 }
 import ./grid { Grid }
-
-// How many cards may lie past the shortest column's end before it's stranded, if `max_distance`
-// isn't less. More would pack hardly any tighter, and would have a loader fetch that many more.
-const most_past_shortest = 12
-
-// How many cards in a row may keep to a side that leaves out a stranded column. With no limit, a
-// feed whose cards all ask for the left would never stop a loader.
-const most_passes = 12
 
 // From 1 to 2^24 pixels. `Length.of(n)` is none for any other number.
 pub type Length = grid.Length
@@ -60,9 +53,6 @@ pub type Refusal = no_such_card(Int) | removed(Int)
 fn Position.is_read_before(self, other: Position) -> Bool {
   @y < other.y or (@y == other.y and @column < other.column)
 }
-
-// A card is a pass if it kept to a side that left out a stranded column.
-data Turn { number: Size, is_pass: Bool }
 
 pub type Layout {
   grid: Grid,
@@ -312,48 +302,6 @@ fn Layout.without_gap(self, end: Int) -> Int {
   if end == 0 { 0 } else { end - @grid.gap }
 }
 
-fn Layout.add(edit self, card: Card) {
-  claim @positions.size == old @positions.size + 1
-  claim @positions[old @positions.size].is_sized_for(card, @grid)
-  claim (old self).scene().places(card, @positions[old @positions.size])
-  claim @remembers(old self, card)
-  claim @asked == old @asked + [card]
-  claim (old self).is_fair_to(card, @positions[old @positions.size])
-
-  claim @reading_order.size == old @reading_order.size + 1
-  claim every number in 0..@positions.size {
-    @shows(number) == ((old self).shows(number) or number == old @positions.size)
-  }
-
-  claim every first: Size {
-    if (old self).are_near_their_turns(first) { @are_near_their_turns(first) }
-  }
-
-  claim tallest_end(@columns) <= tallest_end(old @columns) + most_rows
-
-  position = @position_for(card)
-  bottom = position.y.checked_add(card.height + @grid.gap) else too_tall()
-  proof follows_the_rules(self, position, @scene().side_for(card))
-  proof gives_way_fairly(self, card, position)
-
-  spec before = self
-  rank = @rank_of(position)
-  is_pass = @would_pass_stranded(card) and not @has_waited_too_long()
-  @turns.push(Turn { number: @positions.size, is_pass })
-  if card.side is not none and @placeholder == @positions.size { @placeholder = none }
-  if @left_stranded is some(column) and @placeholder != @positions.size {
-    if position.column <= column < position.column + position.span { @left_stranded = none }
-  }
-
-  occupy_all(edit @columns, position.column, position.span, position.y, bottom)
-  @reading_order.insert(rank, @positions.size)
-  @positions.push(position)
-  @asked = proof_only(@asked + [card])
-  prove @shown() == before.shown()[..rank] + [position] + before.shown()[rank..]
-  proof records_one_more(before.columns, @columns, before.shown(), position, @grid.gap)
-  proof records_any_order(@columns, before.shown() + [position], @shown(), @grid.gap)
-}
-
 fn too_tall() -> never { panic("a layout is under 2^63 pixels tall") }
 
 // Returns where in the reading order a card is, or refuses a number that can't be changed.
@@ -375,140 +323,4 @@ fn Layout.rank_of(self, position: Position) -> Int {
   claim every rank, p in @shown() { p.precedes(position.y, position.column) == (rank < result) }
 
   @reading_order.partition_point(index => @positions[index].is_read_before(position))
-}
-
-// Returns the first and the last column in which a card may start.
-fn Layout.starts_for(self, span: Int, side: Side?) -> (Int, Int) {
-  require 1 <= span <= @grid.column_count
-
-  last = @grid.column_count - span
-  match side {
-    none => (0, last)
-    some(:left) => (0, 0)
-    some(:right) => (last, last)
-  }
-}
-
-// Returns the side that the next card gets. It's the one that it asks for, unless a stranded column
-// has waited too long.
-fn Layout.side_for(self, card: Card) -> Side? {
-  claim result == @scene().side_for(card)
-
-  if @would_pass_stranded(card) and @has_waited_too_long() { none } else { card.side }
-}
-
-// Returns whether the latest 12 cards on show, leaving out the placeholder, are all passes.
-fn Layout.has_waited_too_long(self) -> Bool {
-  claim result == @scene().has_12_passes()
-
-  has_placeholder = @turns.last_items(most_passes).any(turn => turn.number == @placeholder)
-  among = if has_placeholder { most_passes + 1 } else { most_passes }
-  @turns.last_items(among).count(turn => turn.is_pass) >= most_passes
-}
-
-// Returns whether a card asks for a side that leaves out a stranded column.
-fn Layout.would_pass_stranded(self, card: Card) -> Bool {
-  claim result == @scene().is_pass(card)
-
-  proof strands_the_same_column(self)
-  if card.side is none { return false }
-  stranded = @stranded_column() else return false
-  span = min(card.span, @grid.column_count)
-  (column, _) = @starts_for(span, card.side)
-  not (column <= stranded < column + span)
-}
-
-// Returns the highest place for a card, on its side if it gets one. Of several that are equally
-// high, it's the leftmost one that covers a stranded column, or else just the leftmost.
-fn Layout.position_for(self, card: Card) -> Position {
-  spec side = @scene().side_for(card)
-
-  claim result.is_on(@grid) and result.is_sized_for(card, @grid)
-  claim is_on_side(result.column, result.span, side, @grid)
-  claim @accepts(result.column, result.span, result.y, card.height + @grid.gap)
-  claim every column: Int, y: Int {
-    if y < result.y and is_on_side(column, result.span, side, @grid) {
-      not @accepts(column, result.span, y, card.height + @grid.gap)
-    }
-  }
-
-  claim result.y <= tallest_end(@columns)
-  claim if result.y + card.height + @grid.gap <= Int.max_value() {
-    @scene().wins_ties(result, side)
-  }
-
-  span = min(card.span, @grid.column_count)
-  rows = card.height + @grid.gap
-  stranded = @stranded_column()
-  (first, last) = @starts_for(span, @side_for(card))
-  var column = first, y = @highest_y(first, span, rows)
-  for other in first + 1..last + 1 {
-    invariant every tried in first..other {
-      every higher in 0..y { not @accepts(tried, span, higher, rows) }
-    }
-
-    // Of the places so far that are this high, `column` is the one that wins the tie.
-    invariant every tried in first..other {
-      if @accepts(tried, span, y, rows) { is_preferred(column, tried, span, stranded) }
-    }
-
-    // The best place so far is one where the card may go.
-    invariant first <= column <= last and @accepts(column, span, y, rows)
-    invariant column < other and y <= tallest_end(@columns)
-
-    other_y = @highest_y(other, span, rows)
-    wins_tie = stranded is some(at) and column + span <= at and other <= at < other + span
-    if other_y < y or (other_y == y and wins_tie) { (column, y) = (other, other_y) }
-  }
-
-  x = @grid.left_of(column)
-  position = Position { x, y, width: @grid.width_of(span), height: card.height, column, span }
-  prove if y + rows <= Int.max_value() { @scene().wins_ties(position, side) } by {
-    breaks_ties(self, position, side, stranded)
-  }
-
-  position
-}
-
-// Returns the column that new cards should reach if they can. Without this, a run of wide cards
-// would pile up beside it, and a caller who loads until the shortest column grows would never stop.
-fn Layout.stranded_column(self) -> Int? {
-  claim every c: Int { @is_stranded(c) == (result == c) }
-
-  @left_stranded else @lagging_column()
-}
-
-// Returns the shortest column, if too many cards lie past its end.
-fn Layout.lagging_column(self) -> Int? {
-  claim every c: Int { @is_lagging(c) == (result == c) }
-
-  column = shortest(@columns)
-  distance = min(@max_distance, most_past_shortest)
-  if @columns[column].end < @reach(column, distance) { column } else { none }
-}
-
-// Returns the highest that a card can go if it starts in this column. It may always go below the
-// cards in its columns, but it only goes in a hole that's within reach.
-fn Layout.highest_y(self, column: Int, span: Int, rows: Int) -> Int {
-  require 0 <= column and 1 <= span <= @columns.size - column and rows > 0
-  claim @accepts(column, span, result, rows)
-  claim every y in 0..result { not @accepts(column, span, y, rows) }
-  claim result <= tallest_end(@columns)
-
-  covered = @columns[column..column + span]
-  first_shared_fit(covered, min(@reach(column, @max_distance), tallest_end(covered)), rows)
-}
-
-// Returns the first y at which the next card, if it starts in this column, is within this distance
-// of its turn. From there on, it's read after all but that many of the earlier cards.
-fn Layout.reach(self, column: Int, distance: Size) -> Int {
-  claim result >= 0
-  claim every y: Int {
-    if y >= 0 { @is_near_turn(column, y, distance) == (y >= result) }
-  }
-
-  if @reading_order.size <= distance { return 0 }
-  barrier = @positions[@reading_order[@reading_order.size - distance - 1]]
-  prove barrier.covers(barrier.column) and barrier.y < @columns[barrier.column].end
-  if column > barrier.column { barrier.y } else { barrier.y + 1 }
 }

@@ -1,6 +1,9 @@
 // Lays out an endless feed of cards in columns. Each card goes as high as it can, and stays there
 // when more cards are appended. When a card changes, those below it only slide up or down. Lengths
 // are whole pixels, from the container's top left corner.
+//
+// This file has the public calls. placing.stet finds a new card's place, sliding.stet moves cards
+// after a change, and stranding.stet keeps the shortest column growing.
 
 pub module
 
@@ -61,16 +64,8 @@ pub type Layout {
   // A card takes up its own rows and the gap below it.
   columns: List<Column>,
 
-  // The cards that aren't removed, in the order that they were appended.
-  turns: List<Turn> = [],
-
-  // The column that the latest removal left stranded, until a card other than `placeholder` covers
-  // it.
-  left_stranded: Int? = none,
-
-  // The number of the first card after the latest removal, unless that asked for a side. A loader
-  // that has just removed one placeholder may be showing the next.
-  placeholder: Size? = none,
+  // What stranding.stet remembers, to keep the shortest column growing.
+  stranding: Stranding = Stranding {},
 
   // Each card as it was appended, by number.
   asked: ProofOnly<List<Card>> = proof_only([]),
@@ -110,26 +105,18 @@ pub type Layout {
   // Cards line up with the columns.
   claim every p in @positions { p.is_on(@grid) }
   claim @columns.size == @grid.column_count
-  claim if @left_stranded is some(column) { 0 <= column < @columns.size }
 
   // The columns know exactly which rows the cards have left free, and where those cards end.
   claim records(@columns, @shown(), @grid.gap)
 
-  // The turns are those of the cards on show, and each pass is at the edge that it asked for.
-  claim @asked.size == @positions.size
-  claim are_turns_of(@turns, @reading_order)
-  claim every turn in @turns {
-    if turn.is_pass { @got_its_side(turn.number) }
-  }
-
-  // The rules about placeholders only apply once a card has been removed.
-  claim @reading_order.size <= @positions.size
-  claim @has_removed_any() or (@left_stranded is none and @placeholder is none)
+  // What's kept about the cards that were appended agrees with the layout.
+  claim @asked.size == @positions.size and @reading_order.size <= @positions.size
+  claim @is_stranding_consistent()
 
 pub fn Layout.new(options: Options) -> Layout {
   claim never panics
   claim result.positions.is_empty() and result.max_distance == options.max_distance
-  claim result.turns.is_empty()
+  claim result.stranding == Stranding {}
   claim result.grid == Grid.new(options.width, options.min_column_width, options.gap)
 
   grid = Grid.new(options.width, options.min_column_width, options.gap)
@@ -227,7 +214,7 @@ pub fn Layout.set_height(edit self, number: Int, height: Length) -> List<Size> f
   claim if fails { identical(self, old self) }
   claim if succeeds { @is_changed_from(old self, number, height) }
   claim if succeeds { @positions[number].y == (old @positions)[number].y }
-  claim @left_stranded == old @left_stranded and @placeholder == old @placeholder
+  claim @stranding == old @stranding
   claim if succeeds { lists_what_moved(result, old @positions, @positions) }
   claim @height() <= (old self).height() + most_rows
 
@@ -241,14 +228,15 @@ pub fn Layout.remove(edit self, number: Int) -> List<Size> fails Refusal {
   claim succeeds == (old self).shows(number)
   claim if fails { identical(self, old self) }
   claim if succeeds { @is_changed_from(old self, number, none) }
-  claim if succeeds { @expects_a_placeholder() }
+  claim if succeeds {
+    @stranding.has_forgotten(old @stranding, number) and @expects_a_placeholder()
+  }
+
   claim if succeeds { lists_what_moved(result, old @positions, @positions) }
   claim @height() <= (old self).height() + most_rows
 
   moved = @change(@rank_to_change(number), none)
-  @left_stranded = @lagging_column()
-  @placeholder = @positions.size
-  proof strands_the_same_column(self)
+  @strand_afresh()
   moved
 }
 

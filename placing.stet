@@ -22,20 +22,15 @@ fn Layout.add(edit self, card: Card) {
 
   claim tallest_end(@columns) <= tallest_end(old @columns) + most_rows
 
-  position = @position_for(card)
+  steering = @steering_for(card)
+  position = @position_for(card, steering.side, steering.stranded)
   bottom = position.y.checked_add(card.height + @grid.gap) else too_tall()
-  proof follows_the_rules(self, position, @scene().side_for(card))
+  proof follows_the_rules(self, position, steering.side)
   proof gives_way_fairly(self, card, position)
 
   spec before = self
   rank = @rank_of(position)
-  is_pass = @would_pass_stranded(card) and not @has_waited_too_long()
-  @turns.push(Turn { number: @positions.size, is_pass })
-  if card.side is not none and @placeholder == @positions.size { @placeholder = none }
-  if @left_stranded is some(column) and @placeholder != @positions.size {
-    if position.column <= column < position.column + position.span { @left_stranded = none }
-  }
-
+  @stranding.note_card(@positions.size, card, steering, position)
   occupy_all(edit @columns, position.column, position.span, position.y, bottom)
   @reading_order.insert(rank, @positions.size)
   @positions.push(position)
@@ -45,11 +40,10 @@ fn Layout.add(edit self, card: Card) {
   proof records_any_order(@columns, before.shown() + [position], @shown(), @grid.gap)
 }
 
-// Returns the highest place for a card, on its side if it gets one. Of several that are equally
-// high, it's the leftmost one that covers a stranded column, or else just the leftmost.
-fn Layout.position_for(self, card: Card) -> Position {
-  spec side = @scene().side_for(card)
-
+// Returns the highest place for a card on this side, or anywhere if that's none. Of several that
+// are equally high, it's the leftmost one that covers the stranded column, or else the leftmost.
+fn Layout.position_for(self, card: Card, side: Side?, stranded: Int?) -> Position {
+  proved require every c: Int { @is_stranded(c) == (stranded == c) }
   claim result.is_on(@grid) and result.is_sized_for(card, @grid)
   claim is_on_side(result.column, result.span, side, @grid)
   claim @accepts(result.column, result.span, result.y, card.height + @grid.gap)
@@ -66,8 +60,7 @@ fn Layout.position_for(self, card: Card) -> Position {
 
   span = min(card.span, @grid.column_count)
   rows = card.height + @grid.gap
-  stranded = @stranded_column()
-  (first, last) = @starts_for(span, @side_for(card))
+  (first, last) = @starts_for(span, side)
   var column = first, y = @highest_y(first, span, rows)
   for other in first + 1..last + 1 {
     invariant every tried in first..other {

@@ -12,7 +12,13 @@ fn Layout.change(edit self, rank: Int, height: Length?) -> List<Size> {
   proved require 0 <= rank < @reading_order.size
   claim @is_changed_from(old self, target, height)
   claim @positions[target].y == (old @positions)[target].y
-  claim @left_stranded == old @left_stranded and @placeholder == old @placeholder
+  claim if height is none {
+    @stranding.is_without(old @stranding, target)
+  } else {
+    @stranding == old @stranding
+  }
+
+  claim if height is none { @has_removed_any() }
   claim lists_what_moved(result, old @positions, @positions)
   claim every number, p in @positions { p.y <= (old @positions)[number].y + most_height }
   claim @height() <= (old self).height() + most_rows
@@ -24,11 +30,11 @@ fn Layout.change(edit self, rank: Int, height: Length?) -> List<Size> {
   if height is some(new_height) {
     @positions[@reading_order[rank]].height = new_height
   } else {
-    number = @reading_order.remove(rank)
-    _ = @turns.remove(@turns.partition_point(turn => turn.number < number))
+    @stranding.forget_card(@reading_order.remove(rank))
     _ = slacks.remove(0)
   }
 
+  prove are_turns_of(@stranding.turns, @reading_order)
   prove cards_at(@positions, @reading_order)[..rank] == before.shown()[..rank]
   proof slacks_fit_after_a_change(
     before.shown(),

@@ -1,9 +1,18 @@
-// The rule for stranded columns, and for when a side gives way.
+// The rule for stranded columns, and for when a side gives way. Without it, wide cards or cards
+// with a side could pile up beside the shortest column, and a caller who loads until that column
+// grows would never stop.
+//
+// The shortest column *lags* when too many cards lie past its end. The column that lags is normally
+// the *stranded* one. But if a column lags just after a removal, it stays the stranded one until a
+// card covers it. The *placeholder* doesn't count, since a loader may be about to remove it again.
+//
+// A stranded column gets two kinds of help. A place that covers it wins a tie, and after 12 cards
+// in a row have kept to a side that leaves it out, the next one's side gives way.
 
 part of masonry
 
-// How many cards may lie past the shortest column's end before it's stranded, if `max_distance`
-// isn't less. More would pack hardly any tighter, and would have a loader fetch that many more.
+// How many cards may lie past the shortest column's end before it lags, if `max_distance` isn't
+// less. More would pack hardly any tighter, and would have a loader fetch that many more.
 const most_past_shortest = 12
 
 // How many cards in a row may keep to a side that leaves out a stranded column. With no limit, a
@@ -13,41 +22,55 @@ const most_passes = 12
 // A card is a pass if it kept to a side that left out a stranded column.
 data Turn { number: Size, is_pass: Bool }
 
-// Returns the side that the next card gets. It's the one that it asks for, unless a stranded column
-// has waited too long.
-fn Layout.side_for(self, card: Card) -> Side? {
-  claim result == @scene().side_for(card)
+// All that the rule remembers. Only the functions in this file change it.
+type Stranding {
+  // One for each card on show, in the order that they were appended.
+  turns: List<Turn> = [],
 
-  if @would_pass_stranded(card) and @has_waited_too_long() { none } else { card.side }
+  // The column that lagged just after the latest removal, until a card other than `placeholder`
+  // covers it.
+  left_stranded: Int? = none,
+
+  // The number of the first card after the latest removal, unless that asked for a side. A loader
+  // that has just removed one placeholder may be showing the next.
+  placeholder: Size? = none,
 }
 
-// Returns whether the latest 12 cards on show, leaving out the placeholder, are all passes.
-fn Layout.has_waited_too_long(self) -> Bool {
-  claim result == @scene().has_12_passes()
-
-  has_placeholder = @turns.last_items(most_passes).any(turn => turn.number == @placeholder)
-  among = if has_placeholder { most_passes + 1 } else { most_passes }
-  @turns.last_items(among).count(turn => turn.is_pass) >= most_passes
+// Whether what the rule remembers fits the rest of a layout, as it always does between calls.
+spec fn Layout.is_stranding_consistent(self) -> Bool {
+  are_turns_of(@stranding.turns, @reading_order)
+    and (every turn in @stranding.turns {
+      if turn.is_pass {
+        @got_its_side(turn.number) and turn.number != @stranding.placeholder
+      }
+    })
+    and (if @stranding.left_stranded is some(column) { 0 <= column < @columns.size })
+    and (@has_removed_any()
+      or (@stranding.left_stranded is none and @stranding.placeholder is none))
 }
 
-// Returns whether a card asks for a side that leaves out a stranded column.
-fn Layout.would_pass_stranded(self, card: Card) -> Bool {
-  claim result == @scene().is_pass(card)
+// What the rule decides for the next card.
+data Steering {
+  // The side that it gets, which is the one that it asks for unless that gives way.
+  side: Side?,
 
-  proof strands_the_same_column(self)
-  if card.side is none { return false }
-  stranded = @stranded_column() else return false
-  span = min(card.span, @grid.column_count)
-  (column, _) = @starts_for(span, card.side)
-  not (column <= stranded < column + span)
+  // The column that it should cover if that costs it no height.
+  stranded: Int?,
+  is_pass: Bool,
 }
 
-// Returns the column that new cards should reach if they can. Without this, a run of wide cards
-// would pile up beside it, and a caller who loads until the shortest column grows would never stop.
-fn Layout.stranded_column(self) -> Int? {
-  claim every c: Int { @is_stranded(c) == (result == c) }
+fn Layout.steering_for(self, card: Card) -> Steering {
+  claim result.side == @scene().side_for(card)
+  claim every c: Int { @is_stranded(c) == (result.stranded == c) }
+  claim result.is_pass == (@scene().is_pass(card) and result.side is not none)
 
-  @left_stranded else @lagging_column()
+  stranded = @stranding.left_stranded else @lagging_column()
+  would_pass = @would_pass(card, stranded)
+  if would_pass and @stranding.has_waited_too_long() {
+    Steering { side: none, stranded, is_pass: false }
+  } else {
+    Steering { side: card.side, stranded, is_pass: would_pass }
+  }
 }
 
 // Returns the shortest column, if too many cards lie past its end.
@@ -57,4 +80,63 @@ fn Layout.lagging_column(self) -> Int? {
   column = shortest(@columns)
   distance = min(@max_distance, most_past_shortest)
   if @columns[column].end < @reach(column, distance) { column } else { none }
+}
+
+// Returns whether a card asks for a side that leaves out the stranded column.
+fn Layout.would_pass(self, card: Card, stranded: Int?) -> Bool {
+  proved require every c: Int { @is_stranded(c) == (stranded == c) }
+  claim result == @scene().is_pass(card)
+
+  proof strands_the_same_column(self)
+  if card.side is none { return false }
+  column = stranded else return false
+  span = min(card.span, @grid.column_count)
+  (first, _) = @starts_for(span, card.side)
+  not (first <= column < first + span)
+}
+
+// Returns whether the latest 12 cards on show, leaving out the placeholder, are all passes.
+fn Stranding.has_waited_too_long(self) -> Bool {
+  // If the placeholder is among the latest 12, the row reaches one card further back. It has no
+  // side, so it's never a pass, and 12 passes among those 13 cards have to be all of the others.
+  has_placeholder = @turns.last_items(most_passes).any(turn => turn.number == @placeholder)
+  among = if has_placeholder { most_passes + 1 } else { most_passes }
+  @turns.last_items(among).count(turn => turn.is_pass) >= most_passes
+}
+
+// Takes note of a new card, which was steered to this position.
+fn Stranding.note_card(edit self, number: Size, card: Card, steering: Steering, p: Position) {
+  proved require p.column + p.span <= Int.max_value()
+
+  @turns.push(Turn { number, is_pass: steering.is_pass })
+  if @placeholder == number {
+    if card.side is none { return }
+    @placeholder = none
+  }
+
+  if @left_stranded is some(column) and p.column <= column < p.column + p.span {
+    @left_stranded = none
+  }
+}
+
+// Takes a card that's being removed out of the count, so that it neither adds to a row of passes
+// nor breaks one.
+fn Stranding.forget_card(edit self, number: Size) {
+  proved require are_in_order(@turns) and any turn in @turns { turn.number == number }
+  claim @is_without(old self, number)
+
+  _ = @turns.remove(@turns.partition_point(turn => turn.number < number))
+}
+
+// Works out afresh which column is stranded, once the cards have slid after a removal. The next
+// card may be a placeholder.
+fn Layout.strand_afresh(edit self) {
+  proved require @has_removed_any()
+  claim @expects_a_placeholder()
+  claim identical(self, Layout { ..old self, stranding: @stranding })
+  claim @stranding.turns == old @stranding.turns
+
+  @stranding.left_stranded = @lagging_column()
+  @stranding.placeholder = @positions.size
+  proof strands_the_same_column(self)
 }

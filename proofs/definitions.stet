@@ -13,7 +13,9 @@ fn Layout.with_card(self, card: Card) -> Layout? {
   claim never panics
   claim terminates
 
-  _ = try @position_for(card).y.checked_add(card.height + @grid.gap)
+  steering = @steering_for(card)
+  _ = try @position_for(card, steering.side, steering.stranded).y
+    .checked_add(card.height + @grid.gap)
   var next = copy self
   next.add(card)
   next
@@ -153,9 +155,13 @@ spec fn are_turns_of(turns: [Turn], numbers: [Size]) -> Bool {
     and (every number in numbers {
       any turn in turns { turn.number == number }
     })
-    and every j in 0..turns.size {
-      every i in 0..j { turns[i].number < turns[j].number }
-    }
+    and are_in_order(turns)
+}
+
+spec fn are_in_order(turns: [Turn]) -> Bool {
+  every j in 0..turns.size {
+    every i in 0..j { turns[i].number < turns[j].number }
+  }
 }
 
 spec fn Layout.got_its_side(self, number: Int) -> Bool {
@@ -197,7 +203,7 @@ spec fn Layout.has_room(self, column: Int, span: Int, y: Int, rows: Int) -> Bool
 }
 
 spec fn Layout.is_stranded(self, column: Int) -> Bool {
-  if @left_stranded is some(left) { column == left } else { @is_lagging(column) }
+  if @stranding.left_stranded is some(left) { column == left } else { @is_lagging(column) }
 }
 
 // Whether a column lags, going by what the columns have recorded.

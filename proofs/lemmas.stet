@@ -31,6 +31,10 @@ proof fn follows_the_rules(layout: Layout, new: Position, side: Side?) {
   } by {
     accepts_what_is_allowed(layout, column, new.span, y, new.height)
   }
+
+  prove every p in layout.shown() { p.is_apart_from(new, layout.grid.gap) } by {
+    apart_is_clear(p, new, layout.grid)
+  }
 }
 
 // What the columns have recorded gives the same verdict as the cards themselves.
@@ -114,12 +118,12 @@ proof fn breaks_ties(layout: Layout, new: Position, side: Side?, stranded: Int?)
 
 // The latest turns are those of the latest cards on show, and each pass among them got its side.
 proof fn passes_got_their_sides(layout: Layout, among: Size) {
-  spec turns = latest(layout.turns, among)
+  spec turns = latest(layout.stranding.turns, among)
   spec numbers = latest(layout.numbers_on_show(), among)
 
   claim turns.count(turn => turn.is_pass) <= numbers.count(number => layout.got_its_side(number))
 
-  in_turn = layout.turns.map(turn => Int(turn.number))
+  in_turn = layout.stranding.turns.map(turn => Int(turn.number))
   prove every n in in_turn { layout.numbers_on_show().has(n) } by {
     prove layout.shows(n) and range_list(0, layout.positions.size)[n] == n
   }

@@ -4,25 +4,11 @@
 
 part of masonry
 
-// What's on show when a card's turn comes. The last three fields are as Layout describes them.
-spec data Scene {
-  cards: [Position],
-  grid: Grid,
-  max_distance: Int,
-  turns: [Turn],
-  left_stranded: Int?,
-  placeholder: Size?,
-}
+// What's on show when a card's turn comes, and what's remembered of how it came to be there.
+spec data Scene { cards: [Position], grid: Grid, max_distance: Int, stranding: Stranding }
 
 spec fn Layout.scene(self) -> Scene {
-  Scene {
-    cards: @shown(),
-    grid: @grid,
-    max_distance: @max_distance,
-    turns: @turns,
-    left_stranded: @left_stranded,
-    placeholder: @placeholder,
-  }
+  Scene { cards: @shown(), grid: @grid, max_distance: @max_distance, stranding: @stranding }
 }
 
 // Whether a new card at this place would be read ahead of at most `distance` of the cards.
@@ -80,7 +66,7 @@ spec fn Scene.is_lagging(self, column: Int) -> Bool {
 }
 
 spec fn Scene.is_stranded(self, column: Int) -> Bool {
-  if @left_stranded is some(left) { column == left } else { @is_lagging(column) }
+  if @stranding.left_stranded is some(left) { column == left } else { @is_lagging(column) }
 }
 
 spec fn Scene.covers_stranded(self, column: Int, span: Int) -> Bool {
@@ -102,8 +88,11 @@ spec fn Scene.is_pass(self, card: Card) -> Bool {
 
 // Whether the latest 12 cards on show are all passes.
 spec fn Scene.has_12_passes(self) -> Bool {
-  has_placeholder = any turn in latest(@turns, 12) { turn.number == @placeholder }
-  latest(@turns, if has_placeholder { 13 } else { 12 }).count(turn => turn.is_pass) >= 12
+  has_placeholder = any turn in latest(@stranding.turns, 12) {
+    turn.number == @stranding.placeholder
+  }
+
+  latest(@stranding.turns, if has_placeholder { 13 } else { 12 }).count(turn => turn.is_pass) >= 12
 }
 
 // A card gets the side that it asks for, unless that would be the 13th pass in a row.
@@ -115,21 +104,35 @@ spec fn Scene.side_for(self, card: Card) -> Side? {
 spec fn Layout.remembers(self, before: Layout, card: Card) -> Bool {
   opaque
 
+  was = before.stranding
   number = before.positions.size
   is_pass = before.scene().is_pass(card) and before.scene().side_for(card) is not none
-  is_first = before.placeholder == number
+  is_first = was.placeholder == number
   p = @positions.get(number) else return false
-  is_rescue =
-    before.left_stranded is some(c) and p.covers(c) and not (is_first and card.side is none)
-  @turns == before.turns + [Turn { number, is_pass }]
-    and @placeholder == (if is_first and card.side is not none { none } else { before.placeholder })
-    and @left_stranded == (if is_rescue { none } else { before.left_stranded })
+  is_rescue = was.left_stranded is some(c) and p.covers(c) and not (is_first and card.side is none)
+  @stranding.turns == was.turns + [Turn { number, is_pass }]
+    and @stranding.placeholder
+      == (if is_first and card.side is not none { none } else { was.placeholder })
+    and @stranding.left_stranded == (if is_rescue { none } else { was.left_stranded })
+}
+
+// Whether just this card has left the count toward a side giving way.
+spec fn Stranding.has_forgotten(self, before: Stranding, number: Int) -> Bool {
+  @turns == before.turns.filter(turn => turn.number != number)
+}
+
+// Whether this is `before` with one card forgotten, and no other difference.
+spec fn Stranding.is_without(self, before: Stranding, number: Int) -> Bool {
+  @has_forgotten(before, number)
+    and @left_stranded == before.left_stranded
+    and @placeholder == before.placeholder
 }
 
 // Whether just the column that lags is stranded, and the next card may be a placeholder.
 spec fn Layout.expects_a_placeholder(self) -> Bool {
-  @placeholder == @positions.size
-    and every c in 0..@grid.column_count { (@left_stranded == c) == @scene().is_lagging(c) }
+  @stranding.placeholder == @positions.size and every c in 0..@grid.column_count {
+    (@stranding.left_stranded == c) == @scene().is_lagging(c)
+  }
 }
 
 // Whether a card took the leftmost of the equally high places on its side that cover a stranded
@@ -176,12 +179,6 @@ spec fn Layout.slack_of(self, number: Int) -> Int {
 spec fn Layout.is_changed_from(self, before: Layout, target: Int, height: Length?) -> Bool {
   @positions.size == before.positions.size
     and @asked == before.asked
-    and @turns
-      == (if height is none {
-        before.turns.filter(turn => turn.number != target)
-      } else {
-        before.turns
-      })
     and every number, was in before.positions {
       now = @positions[number]
       now.is_in_line_with(was)

@@ -221,13 +221,6 @@ proof fn slides_by_the_rules(
 
   require 0 <= rank < before.reading_order.size, after.grid == before.grid
   require after.asked == before.asked
-  require after.turns
-    == (if height is none {
-      before.turns.filter(turn => turn.number != target)
-    } else {
-      before.turns
-    })
-
   require after.positions.size == before.positions.size, are_numbers_in(stack, after.positions)
   require stack.size == before.reading_order.size - skipped
   require every r in 0..stack.size {

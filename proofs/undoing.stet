@@ -14,7 +14,7 @@ internal proof fn undoes_a_new_height(
   require changed.is_changed_from(start, number, height)
   require back.is_changed_from(changed, number, start.positions[number].height)
   require back.grid == start.grid, back.max_distance == start.max_distance
-  require back.left_stranded == start.left_stranded, back.placeholder == start.placeholder
+  require back.stranding == start.stranding
   claim identical(back, start)
 
   prove every n in back.reading_order {
@@ -75,8 +75,7 @@ proof fn same_slacks_are_same_tops(a: Layout, b: Layout, count: Int) {
 // The reading order and the columns follow from the cards that are shown.
 proof fn same_cards_are_same_layout(a: Layout, b: Layout) {
   require a.grid == b.grid, a.max_distance == b.max_distance, a.asked == b.asked
-  require a.turns == b.turns, a.left_stranded == b.left_stranded, a.placeholder == b.placeholder
-  require a.positions == b.positions
+  require a.positions == b.positions, a.stranding == b.stranding
   require every number in 0..a.positions.size { a.shows(number) == b.shows(number) }
   claim identical(a, b)
 

@@ -27,12 +27,12 @@ test "the defaults are the ones that README.md gives" {
 }
 
 test "by default cards touch, and a hole is filled from 12 places back but not from 13" {
-  passed = each(12, 13)
+  ahead_of = each(12, 13)
   var layout = Layout.new(Options { width: 200, min_column_width: 100 })
-  layout.append([small(100)] + List.filled(passed, wide(10)) + [small(100)])
+  layout.append([small(100)] + List.filled(ahead_of, wide(10)) + [small(100)])
 
-  last = layout.positions[passed + 1]
-  expect (last.x, last.y) == if passed == 12 { (100, 0) } else { (0, 230) }
+  last = layout.positions[ahead_of + 1]
+  expect (last.x, last.y) == if ahead_of == 12 { (100, 0) } else { (0, 230) }
 }
 
 test "each card drops into the shortest column, and a tie goes to the left" {
@@ -72,10 +72,10 @@ test "a card gets the width at which it was measured, however long before" {
   var layout = Layout.new(Options { width: each(80, 430, 1003), min_column_width: 100, gap: 7 })
   spans: List<Span> = [3, 1, 2, 50, 1]
   at_first = spans.map(span => layout.card_width(span))
-  for turn, span in spans {
-    expect layout.card_width(span) == at_first[turn]
+  for number, span in spans {
+    expect layout.card_width(span) == at_first[number]
     layout.append([wide(40, span)])
-    expect layout.positions[turn].width == at_first[turn]
+    expect layout.positions[number].width == at_first[number]
   }
 }
 
@@ -134,7 +134,7 @@ test "no hole is filled if the allowed distance is 0" {
 }
 
 test "the lower part of a hole is used if its top is too far from the card's turn" {
-  // The last card may only pass the widest one, so it has to be read after the one at y = 50.
+  // The last card may only be read ahead of the widest one, so it has to follow the one at y = 50.
   rest = [wide(150), wide(9, span: 3), small(20)]
   on_right = laid_out(3, [small(50), small(50), small(10)] + rest, max_distance: 1)
   expect on_right.places()[3..] == [(0, 50), (0, 200), (2, 50)]

@@ -34,7 +34,7 @@ fn Layout.change(edit self, rank: Int, height: Length?) -> List<Size> {
     _ = slacks.remove(0)
   }
 
-  prove are_turns_of(@stranding.turns, @reading_order)
+  prove are_side_records_of(@stranding.side_records, @reading_order)
   prove cards_at(@positions, @reading_order)[..rank] == before.shown()[..rank]
   proof slacks_fit_after_a_change(
     before.shown(),
@@ -108,7 +108,10 @@ fn put_back(
   proved require slacks_fit(cards_at(positions, order), from, slacks, gap)
   claim columns.size == old columns.size and positions.size == old positions.size
   claim every number, p in positions { p.y <= (old positions)[number].y + most_height }
-  claim every number, p in positions { p.y >= 0 and p.is_like((old positions)[number]) }
+  claim every number, p in positions {
+    p.y >= 0 and p.differs_only_in_y_from((old positions)[number])
+  }
+
   claim every r in 0..from { positions[order[r]] == (old positions)[order[r]] }
   claim every number: Size {
     if number < positions.size and not order.has(number) {

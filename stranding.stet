@@ -17,19 +17,19 @@ const most_past_shortest = 12
 
 // How many cards in a row may keep to a side that leaves out a stranded column. With no limit, a
 // feed whose cards all ask for the left would never stop a loader.
-const most_passes = 12
+const most_bypasses = 12
 
-// A card is a pass if it kept to a side that left out a stranded column.
-data Turn { number: Size, is_pass: Bool }
+// How a card used its side. It's a *bypass* if it kept to a side that left out a stranded column.
+data SideRecord { number: Size, is_bypass: Bool }
 
 // All that the rule remembers. Only the functions in this file change it.
 type Stranding {
   // One for each card on show, in the order that they were appended.
-  turns: List<Turn> = [],
+  side_records: List<SideRecord> = [],
 
   // The column that lagged just after the latest removal, until a card other than `placeholder`
   // covers it.
-  left_stranded: Int? = none,
+  stranded_by_removal: Int? = none,
 
   // The number of the first card after the latest removal, unless that asked for a side. A loader
   // that has just removed one placeholder may be showing the next.
@@ -38,15 +38,15 @@ type Stranding {
 
 // Whether what the rule remembers fits the rest of a layout, as it always does between calls.
 spec fn Layout.is_stranding_consistent(self) -> Bool {
-  are_turns_of(@stranding.turns, @reading_order)
-    and (every turn in @stranding.turns {
-      if turn.is_pass {
-        @got_its_side(turn.number) and turn.number != @stranding.placeholder
+  are_side_records_of(@stranding.side_records, @reading_order)
+    and (every record in @stranding.side_records {
+      if record.is_bypass {
+        @got_its_side(record.number) and record.number != @stranding.placeholder
       }
     })
-    and (if @stranding.left_stranded is some(column) { 0 <= column < @columns.size })
+    and (if @stranding.stranded_by_removal is some(column) { 0 <= column < @columns.size })
     and (@has_removed_any()
-      or (@stranding.left_stranded is none and @stranding.placeholder is none))
+      or (@stranding.stranded_by_removal is none and @stranding.placeholder is none))
 }
 
 // What the rule decides for the next card.
@@ -56,20 +56,20 @@ data Steering {
 
   // The column that it should cover if that costs it no height.
   stranded: Int?,
-  is_pass: Bool,
+  is_bypass: Bool,
 }
 
 fn Layout.steering_for(self, card: Card) -> Steering {
   claim result.side == @scene().side_for(card)
   claim every c: Int { @is_stranded(c) == (result.stranded == c) }
-  claim result.is_pass == (@scene().is_pass(card) and result.side is not none)
+  claim result.is_bypass == (@scene().is_bypass(card) and result.side is not none)
 
-  stranded = @stranding.left_stranded else @lagging_column()
-  would_pass = @would_pass(card, stranded)
-  if would_pass and @stranding.has_waited_too_long() {
-    Steering { side: none, stranded, is_pass: false }
+  stranded = @stranding.stranded_by_removal else @lagging_column()
+  would_bypass = @would_bypass(card, stranded)
+  if would_bypass and @stranding.has_waited_too_long() {
+    Steering { side: none, stranded, is_bypass: false }
   } else {
-    Steering { side: card.side, stranded, is_pass: would_pass }
+    Steering { side: card.side, stranded, is_bypass: would_bypass }
   }
 }
 
@@ -83,9 +83,9 @@ fn Layout.lagging_column(self) -> Int? {
 }
 
 // Returns whether a card asks for a side that leaves out the stranded column.
-fn Layout.would_pass(self, card: Card, stranded: Int?) -> Bool {
+fn Layout.would_bypass(self, card: Card, stranded: Int?) -> Bool {
   proved require every c: Int { @is_stranded(c) == (stranded == c) }
-  claim result == @scene().is_pass(card)
+  claim result == @scene().is_bypass(card)
 
   proof strands_the_same_column(self)
   if card.side is none { return false }
@@ -95,37 +95,40 @@ fn Layout.would_pass(self, card: Card, stranded: Int?) -> Bool {
   not (first <= column < first + span)
 }
 
-// Returns whether the latest 12 cards on show, leaving out the placeholder, are all passes.
+// Returns whether the latest 12 cards on show, leaving out the placeholder, are all bypasses.
 fn Stranding.has_waited_too_long(self) -> Bool {
   // If the placeholder is among the latest 12, the row reaches one card further back. It has no
-  // side, so it's never a pass, and 12 passes among those 13 cards have to be all of the others.
-  has_placeholder = @turns.last_items(most_passes).any(turn => turn.number == @placeholder)
-  among = if has_placeholder { most_passes + 1 } else { most_passes }
-  @turns.last_items(among).count(turn => turn.is_pass) >= most_passes
+  // side, so it's never a bypass, and 12 bypasses among those 13 cards have to be all of the
+  // others.
+  has_placeholder =
+    @side_records.last_items(most_bypasses).any(record => record.number == @placeholder)
+  among = if has_placeholder { most_bypasses + 1 } else { most_bypasses }
+  @side_records.last_items(among).count(record => record.is_bypass) >= most_bypasses
 }
 
 // Takes note of a new card, which was steered to this position.
 fn Stranding.note_card(edit self, number: Size, card: Card, steering: Steering, p: Position) {
   proved require p.column + p.span <= Int.max_value()
 
-  @turns.push(Turn { number, is_pass: steering.is_pass })
+  @side_records.push(SideRecord { number, is_bypass: steering.is_bypass })
   if @placeholder == number {
     if card.side is none { return }
     @placeholder = none
   }
 
-  if @left_stranded is some(column) and p.column <= column < p.column + p.span {
-    @left_stranded = none
+  if @stranded_by_removal is some(column) and p.column <= column < p.column + p.span {
+    @stranded_by_removal = none
   }
 }
 
-// Takes a card that's being removed out of the count, so that it neither adds to a row of passes
+// Takes a card that's being removed out of the count, so that it neither adds to a row of bypasses
 // nor breaks one.
 fn Stranding.forget_card(edit self, number: Size) {
-  proved require are_in_order(@turns) and any turn in @turns { turn.number == number }
+  proved require are_in_order(@side_records)
+    and any record in @side_records { record.number == number }
   claim @is_without(old self, number)
 
-  _ = @turns.remove(@turns.partition_point(turn => turn.number < number))
+  _ = @side_records.remove(@side_records.partition_point(record => record.number < number))
 }
 
 // Works out afresh which column is stranded, once the cards have slid after a removal. The next
@@ -134,9 +137,9 @@ fn Layout.strand_afresh(edit self) {
   proved require @has_removed_any()
   claim @expects_a_placeholder()
   claim identical(self, Layout { ..old self, stranding: @stranding })
-  claim @stranding.turns == old @stranding.turns
+  claim @stranding.side_records == old @stranding.side_records
 
-  @stranding.left_stranded = @lagging_column()
+  @stranding.stranded_by_removal = @lagging_column()
   @stranding.placeholder = @positions.size
   proof strands_the_same_column(self)
 }

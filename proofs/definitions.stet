@@ -149,18 +149,18 @@ spec fn Layout.numbers_on_show(self) -> [Int] {
 
 spec fn Layout.has_removed_any(self) -> Bool { @reading_order.size < @positions.size }
 
-// Whether there's a turn for each of these numbers and no other, in ascending order.
-spec fn are_turns_of(turns: [Turn], numbers: [Size]) -> Bool {
-  (every turn in turns { numbers.has(turn.number) })
+// Whether there's a side record for each of these numbers and no other, in ascending order.
+spec fn are_side_records_of(side_records: [SideRecord], numbers: [Size]) -> Bool {
+  (every record in side_records { numbers.has(record.number) })
     and (every number in numbers {
-      any turn in turns { turn.number == number }
+      any record in side_records { record.number == number }
     })
-    and are_in_order(turns)
+    and are_in_order(side_records)
 }
 
-spec fn are_in_order(turns: [Turn]) -> Bool {
-  every j in 0..turns.size {
-    every i in 0..j { turns[i].number < turns[j].number }
+spec fn are_in_order(side_records: [SideRecord]) -> Bool {
+  every j in 0..side_records.size {
+    every i in 0..j { side_records[i].number < side_records[j].number }
   }
 }
 
@@ -203,7 +203,7 @@ spec fn Layout.has_room(self, column: Int, span: Int, y: Int, rows: Int) -> Bool
 }
 
 spec fn Layout.is_stranded(self, column: Int) -> Bool {
-  if @stranding.left_stranded is some(left) { column == left } else { @is_lagging(column) }
+  if @stranding.stranded_by_removal is some(held) { column == held } else { @is_lagging(column) }
 }
 
 // Whether a column lags, going by what the columns have recorded.

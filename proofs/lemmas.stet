@@ -59,13 +59,13 @@ proof fn accepts_what_is_allowed(layout: Layout, column: Int, span: Int, y: Int,
   }
 }
 
-// The reading order gives the same verdict as counting the cards that would be passed.
+// The reading order gives the same verdict as counting the cards that it would be read ahead of.
 proof fn near_turn_counts_cards(layout: Layout, column: Int, y: Int, distance: Size) {
   claim layout.is_near_turn(column, y, distance) == layout.scene().is_near_turn(column, y, distance)
 
   as_read = layout.shown()
 
-  // The cards that it would pass are all at the end of the reading order.
+  // The cards that it would be read ahead of are all at the end of the reading order.
   kept = as_read.size - distance
   if kept > 0 and not layout.is_near_turn(column, y, distance) {
     prove as_read[kept - 1..].count(p => not p.precedes(y, column)) == distance + 1
@@ -116,33 +116,39 @@ proof fn breaks_ties(layout: Layout, new: Position, side: Side?, stranded: Int?)
   }
 }
 
-// The latest turns are those of the latest cards on show, and each pass among them got its side.
-proof fn passes_got_their_sides(layout: Layout, among: Size) {
-  spec turns = latest(layout.stranding.turns, among)
+// The latest side records are those of the latest cards on show, and each bypass got its side.
+proof fn bypasses_got_their_sides(layout: Layout, among: Size) {
+  spec side_records = latest(layout.stranding.side_records, among)
   spec numbers = latest(layout.numbers_on_show(), among)
 
-  claim turns.count(turn => turn.is_pass) <= numbers.count(number => layout.got_its_side(number))
+  claim side_records.count(record => record.is_bypass)
+    <= numbers.count(number => layout.got_its_side(number))
 
-  in_turn = layout.stranding.turns.map(turn => Int(turn.number))
-  prove every n in in_turn { layout.numbers_on_show().has(n) } by {
+  recorded = layout.stranding.side_records.map(record => Int(record.number))
+  prove every n in recorded { layout.numbers_on_show().has(n) } by {
     prove layout.shows(n) and range_list(0, layout.positions.size)[n] == n
   }
 
-  same_members_sorted(in_turn, layout.numbers_on_show(), (m, n) => m < n)
-  counts_each_pass(layout, turns, numbers)
+  same_members_sorted(recorded, layout.numbers_on_show(), (m, n) => m < n)
+  counts_each_bypass(layout, side_records, numbers)
 }
 
-proof fn counts_each_pass(layout: Layout, turns: [Turn], numbers: [Int]) {
-  require turns.size == numbers.size
-  require every i, turn in turns {
-    if turn.is_pass { layout.got_its_side(numbers[i]) }
+proof fn counts_each_bypass(layout: Layout, side_records: [SideRecord], numbers: [Int]) {
+  require side_records.size == numbers.size
+  require every i, record in side_records {
+    if record.is_bypass { layout.got_its_side(numbers[i]) }
   }
 
-  decreases turns.size
-  claim turns.count(turn => turn.is_pass) <= numbers.count(number => layout.got_its_side(number))
+  decreases side_records.size
+  claim side_records.count(record => record.is_bypass)
+    <= numbers.count(number => layout.got_its_side(number))
 
-  if turns.size > 0 {
-    counts_each_pass(layout, turns[..turns.size - 1], numbers[..turns.size - 1])
+  if side_records.size > 0 {
+    counts_each_bypass(
+      layout,
+      side_records[..side_records.size - 1],
+      numbers[..side_records.size - 1],
+    )
   }
 }
 
@@ -152,6 +158,6 @@ proof fn gives_way_fairly(layout: Layout, card: Card, new: Position) {
   require is_on_side(new.column, new.span, layout.scene().side_for(card), layout.grid)
   claim layout.is_fair_to(card, new)
 
-  passes_got_their_sides(layout, 12)
-  passes_got_their_sides(layout, 13)
+  bypasses_got_their_sides(layout, 12)
+  bypasses_got_their_sides(layout, 13)
 }

@@ -1,5 +1,5 @@
 // The rules for where a card goes and how it slides. They go only by the cards that are shown, and
-// what's remembered of their turns and of the latest removal. They know nothing of the columns that
+// what's remembered of their sides and of the latest removal. They know nothing of the columns that
 // the code keeps. Nothing here runs.
 
 part of masonry
@@ -65,8 +65,11 @@ spec fn Scene.is_lagging(self, column: Int) -> Bool {
     and not @is_near_turn(column, @end_of(column), min(@max_distance, 12))
 }
 
+// Whether new cards are steered toward this column. Lagging goes only by the cards as they stand.
+// Stranded is the same, unless a column lagged just after the latest removal and no card but the
+// placeholder has covered it since. Then just that column is stranded, even if it no longer lags.
 spec fn Scene.is_stranded(self, column: Int) -> Bool {
-  if @stranding.left_stranded is some(left) { column == left } else { @is_lagging(column) }
+  if @stranding.stranded_by_removal is some(held) { column == held } else { @is_lagging(column) }
 }
 
 spec fn Scene.covers_stranded(self, column: Int, span: Int) -> Bool {
@@ -74,7 +77,7 @@ spec fn Scene.covers_stranded(self, column: Int, span: Int) -> Bool {
 }
 
 // Whether a card asks for a side, and a column that it wouldn't reach from there is stranded.
-spec fn Scene.is_pass(self, card: Card) -> Bool {
+spec fn Scene.is_bypass(self, card: Card) -> Bool {
   opaque
 
   any c in 0..@grid.column_count {
@@ -86,18 +89,21 @@ spec fn Scene.is_pass(self, card: Card) -> Bool {
   }
 }
 
-// Whether the latest 12 cards on show are all passes.
-spec fn Scene.has_12_passes(self) -> Bool {
-  has_placeholder = any turn in latest(@stranding.turns, 12) {
-    turn.number == @stranding.placeholder
+// Whether the latest 12 cards on show, leaving out the placeholder, are all bypasses. The
+// placeholder is never a bypass, so if it's among them, that's 12 of the latest 13.
+spec fn Scene.has_12_bypasses(self) -> Bool {
+  has_placeholder = any record in latest(@stranding.side_records, 12) {
+    record.number == @stranding.placeholder
   }
 
-  latest(@stranding.turns, if has_placeholder { 13 } else { 12 }).count(turn => turn.is_pass) >= 12
+  latest(@stranding.side_records, if has_placeholder { 13 } else { 12 })
+      .count(record => record.is_bypass)
+    >= 12
 }
 
-// A card gets the side that it asks for, unless that would be the 13th pass in a row.
+// A card gets the side that it asks for, unless that would be the 13th bypass in a row.
 spec fn Scene.side_for(self, card: Card) -> Side? {
-  if @is_pass(card) and @has_12_passes() { none } else { card.side }
+  if @is_bypass(card) and @has_12_bypasses() { none } else { card.side }
 }
 
 // Whether this remembers what it should, if it's `before` with one more card.
@@ -106,32 +112,33 @@ spec fn Layout.remembers(self, before: Layout, card: Card) -> Bool {
 
   was = before.stranding
   number = before.positions.size
-  is_pass = before.scene().is_pass(card) and before.scene().side_for(card) is not none
+  is_bypass = before.scene().is_bypass(card) and before.scene().side_for(card) is not none
   is_first = was.placeholder == number
   p = @positions.get(number) else return false
-  is_rescue = was.left_stranded is some(c) and p.covers(c) and not (is_first and card.side is none)
-  @stranding.turns == was.turns + [Turn { number, is_pass }]
+  is_rescue =
+    was.stranded_by_removal is some(c) and p.covers(c) and not (is_first and card.side is none)
+  @stranding.side_records == was.side_records + [SideRecord { number, is_bypass }]
     and @stranding.placeholder
       == (if is_first and card.side is not none { none } else { was.placeholder })
-    and @stranding.left_stranded == (if is_rescue { none } else { was.left_stranded })
+    and @stranding.stranded_by_removal == (if is_rescue { none } else { was.stranded_by_removal })
 }
 
 // Whether just this card has left the count toward a side giving way.
 spec fn Stranding.has_forgotten(self, before: Stranding, number: Int) -> Bool {
-  @turns == before.turns.filter(turn => turn.number != number)
+  @side_records == before.side_records.filter(record => record.number != number)
 }
 
 // Whether this is `before` with one card forgotten, and no other difference.
 spec fn Stranding.is_without(self, before: Stranding, number: Int) -> Bool {
   @has_forgotten(before, number)
-    and @left_stranded == before.left_stranded
+    and @stranded_by_removal == before.stranded_by_removal
     and @placeholder == before.placeholder
 }
 
 // Whether just the column that lags is stranded, and the next card may be a placeholder.
 spec fn Layout.expects_a_placeholder(self) -> Bool {
   @stranding.placeholder == @positions.size and every c in 0..@grid.column_count {
-    (@stranding.left_stranded == c) == @scene().is_lagging(c)
+    (@stranding.stranded_by_removal == c) == @scene().is_lagging(c)
   }
 }
 

@@ -15,7 +15,7 @@ spec fn Position.is_clear_below(self, other: Position, gap: Int) -> Bool {
 }
 
 // Whether two cards differ in nothing but their y.
-spec fn Position.is_like(self, other: Position) -> Bool {
+spec fn Position.differs_only_in_y_from(self, other: Position) -> Bool {
   @is_in_line_with(other) and @height == other.height
 }
 

@@ -26,11 +26,11 @@ internal proof fn undoes_a_new_height(
 }
 
 // Whether two layouts have the same cards, in the same order down each column and with equal slack.
-spec fn Layout.is_like(self, other: Layout) -> Bool {
+spec fn Layout.is_stacked_the_same_as(self, other: Layout) -> Bool {
   @grid == other.grid
     and @positions.size == other.positions.size
     and every number, p in @positions {
-      p.is_like(other.positions[number])
+      p.differs_only_in_y_from(other.positions[number])
         and @shows(number) == other.shows(number)
         and (@shows(number) or p == other.positions[number])
     }
@@ -44,7 +44,7 @@ spec fn Layout.is_like(self, other: Layout) -> Bool {
 
 // A card's top follows from its slack and from the cards above it, which are read before it.
 proof fn same_slacks_are_same_tops(a: Layout, b: Layout, count: Int) {
-  require a.is_like(b), 0 <= count <= b.reading_order.size
+  require a.is_stacked_the_same_as(b), 0 <= count <= b.reading_order.size
   decreases count
   claim every rank in 0..count { a.positions[b.reading_order[rank]] == b.shown()[rank] }
 

@@ -56,9 +56,9 @@ fn run(name: Str, options: Options, cards: [Card]) -> (Layout, Int) {
 fn change_the_end(edit layout: Layout, gap: Int) {
   var rng = random.new(2), numbers = List.filled_by(100, back => layout.positions.size - 1 - back)
   start = Clock.monotonic()
-  for turn in 0..1000 {
+  for change in 0..1000 {
     at = rng.below(numbers.size)
-    if turn % 20 == 0 {
+    if change % 20 == 0 {
       _ = layout.remove(numbers.remove(at))
     } else {
       _ = layout.set_height(numbers[at], 60 + rng.below(340))

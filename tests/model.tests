@@ -39,8 +39,8 @@ fn lagging(rules: Rules, placed: [Spot]) -> Int? {
   ends = List.filled_by(rules.columns, column => column_end(placed, column))
   shortest = ends.find_min_by(end => end) else panic("there's a column")
   next_y = if ends[shortest] == 0 { 0 } else { ends[shortest] + rules.gap }
-  passed = cards_read_after(placed, next_y, shortest)
-  if passed > min(rules.max_distance, 12) { shortest } else { none }
+  ahead_of = cards_read_after(placed, next_y, shortest)
+  if ahead_of > min(rules.max_distance, 12) { shortest } else { none }
 }
 
 data History {
@@ -48,7 +48,7 @@ data History {
   cards: List<Card> = [],
 
   // The numbers of those that kept to a side that left out a stranded column.
-  passes: List<Int> = [],
+  bypasses: List<Int> = [],
   latest_removal: Removal? = none,
 }
 
@@ -67,10 +67,10 @@ fn History.stranded(self, rules: Rules, shown: Spots) -> Int? {
   lagging(rules, shown.values())
 }
 
-fn History.passes_in_a_row(self, shown: Spots) -> Int {
+fn History.bypasses_in_a_row(self, shown: Spots) -> Int {
   var count = 0
   for number in shown.keys().filter(n => not @may_be_placeholder(n)).sorted() {
-    count = if @passes.has(number) { count + 1 } else { 0 }
+    count = if @bypasses.has(number) { count + 1 } else { 0 }
   }
 
   count
@@ -81,9 +81,9 @@ fn next_spot(rules: Rules, shown: Spots, card: Card, edit history: History) -> S
   span = min(card.span, rules.columns)
   stranded = history.stranded(rules, shown)
   from_edge = stranded.map(c => if card.side == :left { c } else { rules.columns - 1 - c })
-  is_pass = card.side is not none and from_edge is some(columns) and columns >= span
-  side = if is_pass and history.passes_in_a_row(shown) >= 12 { none } else { card.side }
-  if is_pass and side is not none { history.passes.push(history.cards.size) }
+  is_bypass = card.side is not none and from_edge is some(columns) and columns >= span
+  side = if is_bypass and history.bypasses_in_a_row(shown) >= 12 { none } else { card.side }
+  if is_bypass and side is not none { history.bypasses.push(history.cards.size) }
   history.cards.push(card)
 
   var y = 0
@@ -128,15 +128,15 @@ fn changed(rules: Rules, before: Spots, target: Int, height: Length?) -> Spots {
   }
 
   loop {
-    last_pass = copy after
-    for number in last_pass.keys() {
+    last_round = copy after
+    for number in last_round.keys() {
       spot = before[number]
       above = before.keys().filter(n => before[n].shares_a_column(spot) and before[n].y < spot.y)
       slack = spot.y - resting_place(rules, before, above)
       after[number].y = resting_place(rules, after, above.filter(n => after.has(n))) + slack
     }
 
-    if after == last_pass { return after }
+    if after == last_round { return after }
   }
 }
 
@@ -331,7 +331,7 @@ test "long feeds with sides match the model" {
   // In some of these, every card asks for a side.
   (percent_left, percent_right) = each((15, 15), (50, 50), (100, 0), (0, 95))
   var rng = random.new(columns + max_distance + percent_left), calls = List<Call>()
-  for turn in 1..=10 {
+  for round in 1..=10 {
     var batch = random_cards(edit rng, 6)
     for edit card in batch {
       roll = rng.below(100)
@@ -341,7 +341,7 @@ test "long feeds with sides match the model" {
 
     calls.push(:append(batch))
     height: Length? = if rng.chance(0.6) { random_height(edit rng) } else { none }
-    calls.push(:change(rng.below(6 * turn), height))
+    calls.push(:change(rng.below(6 * round), height))
   }
 
   expect_same_as_model(Rules { columns, gap: each(0, 1), max_distance }, calls)

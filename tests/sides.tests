@@ -25,7 +25,7 @@ test "a card on the right ends in the last column, and is read in its place" {
   expect layout.shortest_column_end() == 0 and layout.height() == 80
 }
 
-test "a card on the left passes up a higher place, and then slides like any other" {
+test "a card on the left ignores a higher place, and then slides like any other" {
   var layout = laid_out([plain(300), plain(100), plain(200), left(50), plain(40)])
   expect places(layout)[3..] == [(0, 310), (1, 110)] and layout.reading_order == [0, 1, 2, 4, 3]
   expect layout.shortest_column_end() == 150 and layout.height() == 360

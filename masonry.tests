@@ -1,18 +1,5 @@
 import random
-
-// Returns a layout of columns that are 100 wide.
-fn laid_out(columns: Int, cards: [Card], gap: Gap = 0, max_distance: Size = 12) -> Layout {
-  width = columns * (100 + gap) - gap
-  var layout = Layout.new(Options { width, min_column_width: 100, gap, max_distance })
-  layout.append(cards)
-  layout
-}
-
-fn small(height: Length) -> Card { Card { height } }
-fn wide(height: Length, span: Span = 2) -> Card { Card { height, span } }
-
-// Returns each card's column and y.
-fn Layout.places(self) -> List<(Int, Int)> { @positions.map(p => (Int(p.column), p.y)) }
+import ./tests/helpers { laid_out, places, small, wide }
 
 test "an empty layout has columns but no height" {
   layout = laid_out(3, [], gap: 10)
@@ -37,13 +24,13 @@ test "by default cards touch, and a hole is filled from 12 places back but not f
 
 test "each card drops into the shortest column, and a tie goes to the left" {
   layout = laid_out(3, [small(50), small(30), small(30), small(40), small(10), small(5)])
-  expect layout.places() == [(0, 0), (1, 0), (2, 0), (1, 30), (2, 30), (2, 40)]
+  expect places(layout) == [(0, 0), (1, 0), (2, 0), (1, 30), (2, 30), (2, 40)]
   expect layout.shortest_column_end() == 45 and layout.height() == 70
 }
 
 test "a wide card rests on the tallest of its columns, wherever that's highest" {
   layout = laid_out(3, [small(90), small(20), small(40), wide(10)])
-  expect layout.places()[3] == (1, 40)
+  expect places(layout)[3] == (1, 40)
 }
 
 test "gaps are between cards, and not after the last one" {
@@ -94,50 +81,50 @@ test "cards are read from top to bottom, and then from left to right" {
   expect layout.reading_order == [0, 1, 3, 2]
 
   layout.append([small(10)])
-  expect layout.places() == [(0, 0), (1, 0), (0, 50), (2, 0), (2, 50)]
+  expect places(layout) == [(0, 0), (1, 0), (0, 50), (2, 0), (2, 50)]
   expect layout.reading_order == [0, 1, 3, 2, 4]
 }
 
 test "a small card fills the hole that a wide card left" {
   layout = laid_out(2, [small(100), small(30), wide(20), small(71), small(40), small(30)])
-  expect layout.places()[2..] == [(0, 100), (0, 120), (1, 30), (1, 70)]
+  expect places(layout)[2..] == [(0, 100), (0, 120), (1, 30), (1, 70)]
   expect layout.reading_order == [0, 1, 4, 5, 2, 3]
   expect layout.shortest_column_end() == 120 and layout.height() == 191
 }
 
 test "a card in a hole keeps the gap on both sides" {
   start = [small(100), small(30), wide(20)]
-  expect laid_out(2, start + [small(60)], gap: 10).places()[3] == (1, 40)
-  expect laid_out(2, start + [small(61)], gap: 10).places()[3] == (0, 140)
+  expect places(laid_out(2, start + [small(60)], gap: 10))[3] == (1, 40)
+  expect places(laid_out(2, start + [small(61)], gap: 10))[3] == (0, 140)
 }
 
 test "a wide card fills the space that several holes share" {
   layout = laid_out(3, [small(100), small(30), small(50), wide(20, span: 3), wide(50), small(20)])
-  expect layout.places()[4..] == [(1, 50), (1, 30)]
+  expect places(layout)[4..] == [(1, 50), (1, 30)]
 }
 
 test "a hole is remembered from one batch to the next" {
   var layout = laid_out(2, [small(100), small(30), wide(20)])
   layout.append([])
   layout.append([small(70)])
-  expect layout.places() == [(0, 0), (1, 0), (0, 100), (1, 30)]
+  expect places(layout) == [(0, 0), (1, 0), (0, 100), (1, 30)]
 }
 
 test "a hole is filled from exactly the allowed distance, and no further" {
   cards = [small(100), small(30), wide(20), wide(20), wide(20), small(70)]
   expect laid_out(2, cards, max_distance: 3).reading_order == [0, 1, 5, 2, 3, 4]
-  expect laid_out(2, cards, max_distance: 2).places()[5] == (0, 160)
+  expect places(laid_out(2, cards, max_distance: 2))[5] == (0, 160)
 }
 
 test "no hole is filled if the allowed distance is 0" {
-  expect laid_out(2, [small(100), wide(20), small(1)], max_distance: 0).places()[2] == (0, 120)
+  expect places(laid_out(2, [small(100), wide(20), small(1)], max_distance: 0))[2] == (0, 120)
 }
 
 test "the lower part of a hole is used if its top is too far from the card's turn" {
   // The last card may only be read ahead of the widest one, so it has to follow the one at y = 50.
   rest = [wide(150), wide(9, span: 3), small(20)]
   on_right = laid_out(3, [small(50), small(50), small(10)] + rest, max_distance: 1)
-  expect on_right.places()[3..] == [(0, 50), (0, 200), (2, 50)]
+  expect places(on_right)[3..] == [(0, 50), (0, 200), (2, 50)]
 
   // To the left of that card, it would be read first if they were level.
   on_left = laid_out(
@@ -145,34 +132,34 @@ test "the lower part of a hole is used if its top is too far from the card's tur
     [small(10), small(70), wide(50), wide(150), wide(9, span: 4), small(20)],
     max_distance: 1,
   )
-  expect on_left.places()[3..] == [(2, 50), (0, 200), (0, 51)]
+  expect places(on_left)[3..] == [(2, 50), (0, 200), (0, 51)]
 }
 
 // These two show what `max_distance` doesn't limit.
 test "a card at the end of its column may be any distance ahead of its turn" {
   cards = [small(10), small(1000)] + List.filled(40, wide(20)) + [small(20)]
   layout = laid_out(4, cards, max_distance: 0)
-  expect layout.places()[42] == (0, 10) and layout.reading_order[3] == 42
+  expect places(layout)[42] == (0, 10) and layout.reading_order[3] == 42
 }
 
 test "a card that filled a hole may fall any distance behind its turn" {
   cards = [small(1000), small(900), wide(10, span: 3), wide(100)] + List.filled(45, small(20))
   layout = laid_out(3, cards, max_distance: 2)
-  expect layout.places()[2..4] == [(0, 1000), (1, 900)] and layout.reading_order[47] == 3
+  expect places(layout)[2..4] == [(0, 1000), (1, 900)] and layout.reading_order[47] == 3
 }
 
 test "a run of wide cards moves over once the column beside it is out of reach" {
   layout = laid_out(3, List.filled(5, wide(100)), max_distance: 1)
-  expect layout.places() == [(0, 0), (0, 100), (0, 200), (1, 300), (0, 400)]
+  expect places(layout) == [(0, 0), (0, 100), (0, 200), (1, 300), (0, 400)]
   expect layout.shortest_column_end() == 400
 }
 
 test "a run of wide cards moves over once 13 lie past the column beside it, at a large distance" {
   layout = laid_out(3, List.filled(15, wide(100)) + [small(100)], max_distance: each(14, 1 << 56))
-  expect layout.places()[13..15] == [(0, 1300), (1, 1400)]
+  expect places(layout)[13..15] == [(0, 1300), (1, 1400)]
 
   // The space that they left is now a hole, which is filled as any other is.
-  expect layout.places()[15] == (2, 0)
+  expect places(layout)[15] == (2, 0)
 }
 
 test "the shortest column keeps up in a feed that has only wide cards" {

@@ -1,21 +1,8 @@
 // Changes cards after they're placed, as a caller would.
 
-import masonry { Card, Layout, Length, Options }
+import masonry { Card, Layout }
 import random
-
-// Returns a layout of columns that are 100 wide.
-fn laid_out(columns: Int, cards: [Card], gap: Int = 0, max_distance: Size = 12) -> Layout {
-  width = columns * (100 + gap) - gap
-  var layout = Layout.new(Options { width, min_column_width: 100, gap, max_distance })
-  layout.append(cards)
-  layout
-}
-
-fn small(height: Length) -> Card { Card { height } }
-fn wide(height: Length, span: Int = 2) -> Card { Card { height, span } }
-
-// Returns each card's column and y.
-fn places(layout: Layout) -> List<(Int, Int)> { layout.positions.map(p => (Int(p.column), p.y)) }
+import ./helpers { laid_out, left, places, small, wide }
 
 // Two columns. The wide card rests on the first, and has 40 pixels to spare in the second.
 fn sample(max_distance: Size = 12) -> Layout {
@@ -141,7 +128,7 @@ test "a removed card's number is refused, though another card has slid into its 
 }
 
 test "a removed card keeps its last position through later changes" {
-  cards = List.filled(3, small(100)) + [small(50), Card { height: 30, side: :left }]
+  cards = List.filled(3, small(100)) + [small(50), left(30)]
   var layout = laid_out(3, cards, gap: 10)
   expect layout.remove(3) == [4]
   expect layout.set_height(0, 200) == [4] and places(layout)[4] == (0, 210)
@@ -149,8 +136,7 @@ test "a removed card keeps its last position through later changes" {
 }
 
 test "a card keeps the blank above it when all the others are gone" {
-  on_left = List.filled(2, Card { height: 100, side: :left })
-  cards = [small(1000)] + on_left + [wide(100, span: 3), small(50)]
+  cards = [small(1000), left(100), left(100), wide(100, span: 3), small(50)]
   var layout = laid_out(3, cards, gap: 10, max_distance: 2)
   expect places(layout)[4] == (1, 1010)
 

@@ -1,14 +1,11 @@
 // Runs loaders that show a placeholder card in each round, and remove it again.
 
-import masonry { Card, Layout, Length, Options, Side, Span }
+import masonry { Card, Layout, Length, Side, Span }
 import random
+import ./helpers { laid_out, left, right, small, wide }
 
 // What a round does, in order. It shows the placeholder, loads a batch and removes the placeholder.
 type Order = show_load_remove | show_remove_load | load_show_remove
-
-fn empty(columns: Int, max_distance: Size = 12) -> Layout {
-  Layout.new(Options { width: columns * 110 - 10, min_column_width: 100, gap: 10, max_distance })
-}
 
 fn placeholder(span: Span, height: Length = 40) -> Card { Card { height, span } }
 
@@ -31,19 +28,25 @@ fn expect_stops(take layout: Layout, order: Order, shown: Card, batch: [Card], m
 }
 
 test "a loader with a bar stops among wide cards" {
-  batch = List.filled(each(10, 1), Card { height: 100, span: 2 })
-  expect_stops(empty(each(3, 5)), each(Order.all), placeholder(9), batch, most: 100)
+  batch = List.filled(each(10, 1), wide(100))
+  expect_stops(laid_out(each(3, 5), [], gap: 10), each(Order.all), placeholder(9), batch, most: 100)
 }
 
 test "a loader with a placeholder stops among cards with a side" {
   (columns, side, most) = each((3, Side.left, 600), (5, Side.right, 1200))
   batch = List.filled(each(10, 1, 20), Card { height: 100, side })
-  expect_stops(empty(columns), each(Order.all), placeholder(each(9, 1)), batch, most)
+  expect_stops(
+    laid_out(columns, [], gap: 10),
+    each(Order.all),
+    placeholder(each(9, 1)),
+    batch,
+    most,
+  )
 }
 
 test "a bar costs no card its side while every other card has none" {
-  var layout = empty(3)
-  batch = [Card { height: 100, side: :left }, Card { height: 100 }]
+  var layout = laid_out(3, [], gap: 10)
+  batch = [left(100), small(100)]
   for round in 0..100 {
     play_round(edit layout, :show_load_remove, placeholder(9), batch)
     expect layout.positions[3 * round + 1].column == 0
@@ -51,9 +54,8 @@ test "a bar costs no card its side while every other card has none" {
 }
 
 test "with no placeholder, a loader stops after 20 wide cards, or 280 on the left" {
-  (card, count) =
-    each((Card { height: 100, span: 2 }, 20), (Card { height: 100, side: :left }, 280))
-  var layout = empty(3)
+  (card, count) = each((wide(100), 20), (left(100), 280))
+  var layout = laid_out(3, [], gap: 10)
   while layout.shortest_column_end() < 1000 { layout.append(List.filled(10, card)) }
   expect layout.reading_order.size == count
 }
@@ -61,15 +63,10 @@ test "with no placeholder, a loader stops after 20 wide cards, or 280 on the lef
 // This is the limit that README.md gives. In three columns, it turns on a tie going to the leftmost
 // place. In four, there are no ties after the first round, and each card keeps its highest place.
 test "a wide placeholder can be all that reaches a column, unless it's removed before the batch" {
-  narrow: List<Card> = [Card { height: 100, side: :left }, Card { height: 100 }]
-  wide: List<Card> = [
-    Card { height: 100, span: 2 },
-    Card { height: 100, span: 3, side: :right },
-    Card { height: 10, span: 2, side: :right },
-  ]
-
-  (columns, batch) = each((3, narrow), (4, wide))
-  start = empty(columns, max_distance: 0)
+  in_three: List<Card> = [left(100), small(100)]
+  in_four: List<Card> = [wide(100), right(100, span: 3), right(10, span: 2)]
+  (columns, batch) = each((3, in_three), (4, in_four))
+  start = laid_out(columns, [], gap: 10, max_distance: 0)
   var layout = copy start
   for _ in 0..100 {
     play_round(edit layout, :show_load_remove, placeholder(2), batch)
@@ -101,7 +98,7 @@ fn Loader.expect_stops(self, order: Order, feed: [Card]) {
   // short columns, until one card is level with its end and 13 more lie past that.
   one_in = if order == :show_load_remove { 13 + 14 } else { 13 }
   for max_distance in [0, 3, 12, 1000] {
-    var layout = empty(@columns, max_distance)
+    var layout = laid_out(@columns, [], 10, max_distance)
 
     // A column needs 10 cards at most, once 13 lie past it.
     while layout.shortest_column_end() < 190 {
@@ -155,5 +152,5 @@ test "any loader stops if its cards all have the same side and span" (
 
 test "a loader stops though its bar only lets a side give way in every other round" {
   loader = Loader { columns: 4, span: 4, tens: 1, batch_size: 12 }
-  loader.expect_stops(:show_load_remove, [Card { height: 10, side: :right }])
+  loader.expect_stops(:show_load_remove, [right(10)])
 }

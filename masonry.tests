@@ -170,14 +170,6 @@ test "the shortest column keeps up in a feed that has only wide cards" {
   expect layout.height() - layout.shortest_column_end() <= (max_distance + columns) * 100
 }
 
-test "a loader fills a screen with a few wide cards, even if holes may be filled from any distance" {
-  var layout = laid_out(3, [], max_distance: 1 << 56)
-  while layout.shortest_column_end() < 1000 {
-    expect layout.positions.size < 20
-    layout.append([wide(200)])
-  }
-}
-
 type Few = Int where 1 <= it <= 12
 type Little = Int where 0 <= it <= 12
 

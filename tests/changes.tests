@@ -1,7 +1,6 @@
 // Changes cards after they're placed, as a caller would.
 
 import masonry { Card, Layout }
-import random
 import ./helpers { laid_out, left, places, small, wide }
 
 // Two columns. The wide card rests on the first, and has 40 pixels to spare in the second.
@@ -184,32 +183,4 @@ test "a new height doesn't work out the stranding afresh" {
   expect layout.set_height(0, 50) == [1, 3]
   layout.append([wide(100)])
   expect places(layout)[4] == (1, 220)
-}
-
-type Few = Int where 1 <= it <= 8
-
-test "a loader still stops after changes have left the columns uneven" (
-  columns: Few,
-  span: Few,
-  max_distance: Size,
-  seed: Int,
-) {
-  var layout = laid_out(columns, [], 0, max_distance), rng = random.new(seed)
-  for _ in 0..40 {
-    layout.append([wide(1 + rng.below(10), span: 1 + rng.below(3))])
-  }
-
-  for number in 0..40 {
-    if rng.chance(0.3) {
-      _ = layout.remove(number)
-    } else if rng.chance(0.3) {
-      _ = layout.set_height(number, 1 + rng.below(100))
-    }
-  }
-
-  // This is enough cards to fill every column that far, and for 12 more to strand the shortest.
-  goal = layout.height() + 10
-  most = (goal / 10 + 1) * columns + 12 + columns
-  layout.append(List.filled(most, wide(10, span)))
-  expect layout.shortest_column_end() >= goal
 }

@@ -1,8 +1,68 @@
-// Runs loaders that show a placeholder card in each round, and remove it again.
+// Checks that loaders stop. The later ones show a placeholder card in each round, and remove it.
 
 import masonry { Card, Layout, Length, Side, Span }
 import random
 import ./helpers { laid_out, left, right, small, wide }
+
+type Few = Int where 1 <= it <= 9
+
+test "with no placeholder, a loader stops after 20 wide cards, or 280 on the left" {
+  (card, count) = each((wide(100), 20), (left(100), 280))
+  var layout = laid_out(3, [], gap: 10)
+  while layout.shortest_column_end() < 1000 { layout.append(List.filled(10, card)) }
+  expect layout.reading_order.size == count
+}
+
+test "a loader fills a screen with a few wide cards, even if holes may be filled from any distance" {
+  var layout = laid_out(3, [], max_distance: 1 << 56)
+  while layout.shortest_column_end() < 1000 {
+    expect layout.positions.size < 20
+    layout.append([wide(200)])
+  }
+}
+
+test "a loader still stops after changes have left the columns uneven" (
+  columns: Few,
+  span: Few,
+  max_distance: Size,
+  seed: Int,
+) {
+  var layout = laid_out(columns, [], 0, max_distance), rng = random.new(seed)
+  for _ in 0..40 {
+    layout.append([wide(1 + rng.below(10), span: 1 + rng.below(3))])
+  }
+
+  for number in 0..40 {
+    if rng.chance(0.3) {
+      _ = layout.remove(number)
+    } else if rng.chance(0.3) {
+      _ = layout.set_height(number, 1 + rng.below(100))
+    }
+  }
+
+  // This is enough cards to fill every column that far, and for 12 more to strand the shortest.
+  goal = layout.height() + 10
+  most = (goal / 10 + 1) * columns + 12 + columns
+  layout.append(List.filled(most, wide(10, span)))
+  expect layout.shortest_column_end() >= goal
+}
+
+type Kinds = List<(Few, Few, Side?)> where 1 <= it.size <= 4
+
+test "a loader stops, whatever sides the cards ask for" (
+  columns: Few,
+  max_distance: Size,
+  kinds: Kinds,
+) {
+  var layout = laid_out(columns, [], 10, max_distance)
+  batch = kinds.map(((tens, span, side)) => Card { height: 10 * tens, span, side })
+
+  // A column needs 10 cards at most, once 13 lie past it, and one card in 13 is free to go there.
+  while layout.shortest_column_end() < 190 {
+    expect layout.positions.size < 13 * (10 * columns + 13)
+    layout.append(batch)
+  }
+}
 
 // What a round does, in order. It shows the placeholder, loads a batch and removes the placeholder.
 type Order = show_load_remove | show_remove_load | load_show_remove
@@ -18,9 +78,8 @@ fn play_round(edit layout: Layout, order: Order, shown: Card, batch: [Card]) {
   if order == :show_remove_load { layout.append(batch) }
 }
 
-// Repeats a round until the shortest column ends at 1,000, and expects at most `most` cards on
-// show.
-fn expect_stops(take layout: Layout, order: Order, shown: Card, batch: [Card], most: Int) {
+// Repeats a round until a screen 1,000 high is full, and expects at most `most` cards on show.
+fn expect_fills_screen(take layout: Layout, order: Order, shown: Card, batch: [Card], most: Int) {
   while layout.shortest_column_end() < 1000 {
     play_round(edit layout, order, shown, batch)
     expect layout.reading_order.size <= most
@@ -29,13 +88,19 @@ fn expect_stops(take layout: Layout, order: Order, shown: Card, batch: [Card], m
 
 test "a loader with a bar stops among wide cards" {
   batch = List.filled(each(10, 1), wide(100))
-  expect_stops(laid_out(each(3, 5), [], gap: 10), each(Order.all), placeholder(9), batch, most: 100)
+  expect_fills_screen(
+    laid_out(each(3, 5), [], gap: 10),
+    each(Order.all),
+    placeholder(9),
+    batch,
+    most: 100,
+  )
 }
 
 test "a loader with a placeholder stops among cards with a side" {
   (columns, side, most) = each((3, Side.left, 600), (5, Side.right, 1200))
   batch = List.filled(each(10, 1, 20), Card { height: 100, side })
-  expect_stops(
+  expect_fills_screen(
     laid_out(columns, [], gap: 10),
     each(Order.all),
     placeholder(each(9, 1)),
@@ -53,13 +118,6 @@ test "a bar costs no card its side while every other card has none" {
   }
 }
 
-test "with no placeholder, a loader stops after 20 wide cards, or 280 on the left" {
-  (card, count) = each((wide(100), 20), (left(100), 280))
-  var layout = laid_out(3, [], gap: 10)
-  while layout.shortest_column_end() < 1000 { layout.append(List.filled(10, card)) }
-  expect layout.reading_order.size == count
-}
-
 // This is the limit that README.md gives. In three columns, it turns on a tie going to the leftmost
 // place. In four, there are no ties after the first round, and each card keeps its highest place.
 test "a wide placeholder can be all that reaches a column, unless it's removed before the batch" {
@@ -74,10 +132,9 @@ test "a wide placeholder can be all that reaches a column, unless it's removed b
 
   expect layout.shortest_column_end() == 0
 
-  expect_stops(start, :show_remove_load, placeholder(2), batch, most: 100)
+  expect_fills_screen(start, :show_remove_load, placeholder(2), batch, most: 100)
 }
 
-type Few = Int where 1 <= it <= 9
 type BatchSize = Int where 1 <= it <= 30
 
 // A placeholder's height is in tens of pixels, as a card's is below, which makes ties common.
@@ -93,6 +150,8 @@ fn pattern(seed: Int, columns: Int) -> List<Card> {
   cards
 }
 
+// Loads a repeating feed at each of several distances, and expects the shortest column to reach 190
+// within the most cards that the rules could need.
 fn Loader.expect_stops(self, order: Order, feed: [Card]) {
   // One card in 13 is free to leave its side. But a placeholder on show can then hide the other
   // short columns, until one card is level with its end and 13 more lie past that.

@@ -1,6 +1,6 @@
 // Asks for a side, as a caller would.
 
-import masonry { Card, Layout, Options, Side }
+import masonry { Card, Layout, Options }
 import ./helpers { laid_out, left, places, right, small, wide }
 
 // These leave a hole from 110 to 310 in the second and third columns.
@@ -145,23 +145,5 @@ test "a notice keeps its side, however many were shown and removed before it" {
     layout.append([left(40)])
     expect places(layout)[number] == (0, y)
     _ = layout.remove(number)
-  }
-}
-
-type Few = Int where 1 <= it <= 8
-type Kinds = List<(Few, Few, Side?)> where 1 <= it.size <= 4
-
-test "a loader stops, whatever sides the cards ask for" (
-  columns: Few,
-  max_distance: Size,
-  kinds: Kinds,
-) {
-  var layout = laid_out(columns, [], 10, max_distance)
-  batch = kinds.map(((tens, span, side)) => Card { height: 10 * tens, span, side })
-
-  // A column needs 10 cards at most, once 13 lie past it, and one card in 13 is free to go there.
-  while layout.shortest_column_end() < 190 {
-    expect layout.positions.size < 13 * (10 * columns + 13)
-    layout.append(batch)
   }
 }

@@ -172,41 +172,34 @@ test "the shortest column keeps up in a feed that has only wide cards" {
 
 type Few = Int where 1 <= it <= 12
 type Little = Int where 0 <= it <= 12
-
-test "the shortest column keeps up with wide cards of mixed heights and spans" (
-  columns: Few,
-  gap: Little,
-  max_distance: Little,
-  tallest: Few,
-  seed: Int,
-) {
-  var layout = laid_out(columns, [], gap, max_distance), rng = random.new(seed)
-  narrowest = 2 + rng.below(4)
-  choices = 1 + rng.below(3)
-  for _ in 0..100 {
-    layout.append([wide(1 + rng.below(tallest), span: narrowest + rng.below(choices))])
-    behind = layout.height() - layout.shortest_column_end()
-    expect behind <= (max_distance + columns) * (tallest + gap)
-  }
-}
-
 type Percent = Int where 0 <= it <= 100
 
-test "the shortest column keeps up in any feed, however far back holes may be filled" (
-  columns: Few,
-  gap: Little,
-  max_distance: Size,
-  tallest: Few,
-  percent_wide: Percent,
-  seed: Int,
-) {
-  var layout = laid_out(columns, [], gap, max_distance), rng = random.new(seed)
+data RandomFeed { columns: Few, gap: Little, tallest: Few, seed: Int }
+
+// Appends 200 cards, and checks after each how far the shortest column is behind the tallest.
+fn RandomFeed.expect_keeps_up(self, max_distance: Size, percent_wide: Percent) {
+  var layout = laid_out(@columns, [], @gap, max_distance), rng = random.new(@seed)
   narrowest = 2 + rng.below(4)
   choices = 1 + rng.below(3)
   for _ in 0..200 {
     span = if rng.below(100) < percent_wide { narrowest + rng.below(choices) } else { 1 }
-    layout.append([Card { height: 1 + rng.below(tallest), span }])
+    layout.append([Card { height: 1 + rng.below(@tallest), span }])
     behind = layout.height() - layout.shortest_column_end()
-    expect behind <= (min(max_distance, 12) + columns) * (tallest + gap)
+    expect behind <= (min(max_distance, 12) + @columns) * (@tallest + @gap)
   }
+}
+
+test "the shortest column keeps up with wide cards of mixed heights and spans" (
+  feed: RandomFeed,
+  max_distance: Little,
+) {
+  feed.expect_keeps_up(max_distance, percent_wide: 100)
+}
+
+test "the shortest column keeps up in any feed, however far back holes may be filled" (
+  feed: RandomFeed,
+  max_distance: Size,
+  percent_wide: Percent,
+) {
+  feed.expect_keeps_up(max_distance, percent_wide)
 }

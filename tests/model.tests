@@ -149,9 +149,9 @@ fn Rules.options(self) -> Options {
   }
 }
 
-// Checks all that the layout reports, once `count` numbers have been given out.
-fn expect_shows(layout: Layout, rules: Rules, shown: Spots, count: Int) {
-  expect layout.positions.size == count
+// Checks all that the layout reports.
+fn expect_shows(layout: Layout, rules: Rules, shown: Spots, history: History) {
+  expect layout.positions.size == history.cards.size
   for number, p in layout.positions {
     expect layout.is_removed(number) == not shown.has(number)
     if shown.get(number) is some(spot) {
@@ -179,7 +179,7 @@ fn make_change(edit layout: Layout, number: Int, height: Length?) -> List<Int> {
 // Checks the layout after each call. A second one gets the cards between changes in one batch, and
 // has each new height undone and then given again, and it has to end up the same.
 fn expect_same_as_model(rules: Rules, calls: [Call]) {
-  var layout = Layout.new(rules.options()), shown = Spots(), count = 0, history = History {}
+  var layout = Layout.new(rules.options()), shown = Spots(), history = History {}
   var other = Layout.new(rules.options()), waiting = List<Card>()
   for call in calls {
     match call {
@@ -187,8 +187,8 @@ fn expect_same_as_model(rules: Rules, calls: [Call]) {
         layout.append(batch)
         waiting.extend(batch)
         for card in batch {
-          shown[count] = next_spot(rules, shown, card, edit history)
-          count += 1
+          number = history.cards.size
+          shown[number] = next_spot(rules, shown, card, edit history)
         }
       }
       :change(number, height) if shown.has(number) => {
@@ -208,12 +208,12 @@ fn expect_same_as_model(rules: Rules, calls: [Call]) {
         shown = after
         if height is none {
           history.latest_removal = Removal {
-            next_number: count,
+            next_number: history.cards.size,
             lagging: lagging(rules, shown.values()),
           }
         }
       }
-      :change(number, height) if 0 <= number < count => {
+      :change(number, height) if 0 <= number < history.cards.size => {
         expect make_change(edit layout, number, height) fails :removed(number)
       }
       :change(number, height) => {
@@ -221,7 +221,7 @@ fn expect_same_as_model(rules: Rules, calls: [Call]) {
       }
     }
 
-    expect_shows(layout, rules, shown, count)
+    expect_shows(layout, rules, shown, history)
   }
 
   other.append(waiting)
@@ -230,42 +230,54 @@ fn expect_same_as_model(rules: Rules, calls: [Call]) {
 
 // Small numbers make ties and exact fits common.
 type Few = Int where 1 <= it <= 6
-type Slack = Int where 0 <= it <= 3
+type UpToThree = Int where 0 <= it <= 3
 
-// The model is too slow for thousands of cards. A card is a height and a span.
-type Batch = List<(Few, Few)> where it.size <= 8
+// The model is too slow for thousands of cards. A card is a height, a span and a side.
+type Batch = List<(Few, Few, Side?)> where it.size <= 8
 type Batches = List<Batch> where it.size <= 6
 
-fn appending(batch: Batch) -> Call {
-  :append(batch.map(((height, span)) => Card { height, span }))
-}
-
-test "generated batches match the model" (
-  columns: Few,
-  gap: Slack,
-  max_distance: Slack,
-  batches: Batches,
-) {
-  expect_same_as_model(Rules { columns, gap, max_distance }, batches.map(batch => appending(batch)))
+// Few generated batches have no side at all, so a test can have the sides left out.
+fn appending(batch: Batch, has_sides: Bool) -> Call {
+  :append(batch.map(((height, span, side)) => Card {
+    height,
+    span,
+    side: if has_sides { side } else { none },
+  }))
 }
 
 // A step is a batch, and then a change to a card that may not be there.
 type Number = Int where -1 <= it <= 15
 type Steps = List<(Batch, Number, Few?)> where it.size <= 6
 
-test "generated batches and changes match the model" (
-  columns: Few,
-  gap: Slack,
-  max_distance: Slack,
-  steps: Steps,
-) {
+fn calls_for(steps: Steps, has_sides: Bool) -> List<Call> {
   var calls = List<Call>()
   for (batch, number, height) in steps {
-    calls.push(appending(batch))
+    calls.push(appending(batch, has_sides))
     calls.push(:change(number, height))
   }
 
+  calls
+}
+
+test "generated batches match the model" (
+  columns: Few,
+  gap: UpToThree,
+  max_distance: UpToThree,
+  batches: Batches,
+) {
+  calls = batches.map(batch => appending(batch, has_sides: false))
   expect_same_as_model(Rules { columns, gap, max_distance }, calls)
+}
+
+test "generated batches and changes match the model, with sides and without" (
+  columns: Few,
+  gap: UpToThree,
+  max_distance: UpToThree,
+  steps: Steps,
+) {
+  for has_sides in [false, true] {
+    expect_same_as_model(Rules { columns, gap, max_distance }, calls_for(steps, has_sides))
+  }
 }
 
 fn random_height(edit rng: random.Rng) -> Length {
@@ -304,24 +316,6 @@ test "long feeds with many changes match the model" {
   }
 
   expect_same_as_model(Rules { columns, gap: each(0, 1), max_distance }, calls)
-}
-
-type SidedSteps = List<(SidedBatch, Number, Few?)> where it.size <= 6
-type SidedBatch = List<(Few, Few, Side?)> where it.size <= 8
-
-test "generated cards with sides match the model, through changes too" (
-  columns: Few,
-  gap: Slack,
-  max_distance: Slack,
-  steps: SidedSteps,
-) {
-  var calls = List<Call>()
-  for (batch, number, height) in steps {
-    calls.push(:append(batch.map(((tall, span, side)) => Card { height: tall, span, side })))
-    calls.push(:change(number, height))
-  }
-
-  expect_same_as_model(Rules { columns, gap, max_distance }, calls)
 }
 
 test "long feeds with sides match the model" {

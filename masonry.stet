@@ -10,7 +10,8 @@ pub module
 must only panic explicitly
 
 part placing, sliding, stranding
-part proofs/definitions, proofs/lemmas, proofs/rules, proofs/stacking, proofs/undoing
+part proofs/definitions, proofs/rules
+part proofs/recording, proofs/searching, proofs/stacking, proofs/steering, proofs/undoing
 
 import ./column {
   Column, ends_at_last_taken_row, first_shared_fit, occupy_all, same_room_is_same_column, shortest,

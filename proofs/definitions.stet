@@ -1,4 +1,5 @@
-// The terms in which masonry.stet states its claims. Nothing here runs.
+// The basic terms for cards, their positions and batches, which the claims and the other files in
+// this folder share. Nothing here runs.
 
 part of masonry
 
@@ -44,51 +45,29 @@ spec fn Layout.shows(self, number: Int) -> Bool {
   any shown in @reading_order { shown == number }
 }
 
+// The numbers of the cards that aren't removed, in the order that they were appended.
+spec fn Layout.numbers_on_show(self) -> [Int] {
+  range_list(0, @positions.size).filter(number => @shows(number))
+}
+
+spec fn Layout.has_removed_any(self) -> Bool { @reading_order.size < @positions.size }
+
+spec fn latest<T: Exact>(items: [T], count: Size) -> [T] { items[max(items.size - count, 0)..] }
+
 spec fn is_in_reading_order(cards: [Position]) -> Bool {
   every j in 0..cards.size {
     every i in 0..j { cards[i].precedes(cards[j].y, cards[j].column) }
   }
 }
 
-// Whether each card from number `first` on that's above an earlier one is within `max_distance` of
-// its turn. If none of those is removed, its turn is as many places from the end as its number is.
-spec fn Layout.are_near_their_turns(self, first: Int) -> Bool {
-  every rank, number in @reading_order {
-    turn = @reading_order.size - (@positions.size - number)
-    every earlier in @reading_order {
-      if first <= number and earlier < number and @positions[earlier].is_below(@positions[number]) {
-        turn - rank <= @max_distance
-      }
-    }
-  }
-}
-
-// Whether the columns have recorded these cards, and no others.
-spec fn records(columns: [Column], cards: [Position], gap: Int) -> Bool {
-  every c, column in columns {
-    has_room_left_by(column, c, cards, gap) and ends_below(column, c, cards, gap)
-  }
-}
-
-// Whether column number `c` has room in just the rows that the cards leave free.
-spec fn has_room_left_by(column: Column, c: Int, cards: [Position], gap: Int) -> Bool {
-  every top: Int, bottom: Int {
-    if 0 <= top < bottom {
-      column.has_room(top, bottom) == every p in cards { p.leaves_free(c, top, bottom, gap) }
-    }
-  }
-}
-
-// Whether column number `c` ends a gap below its lowest card.
-spec fn ends_below(column: Column, c: Int, cards: [Position], gap: Int) -> Bool {
-  (every p in cards {
-    if p.covers(c) { p.y + p.height + gap <= column.end }
-  }) and (column.end == 0 or any p in cards { p.covers(c) and p.y + p.height + gap == column.end })
-}
-
 // Whether two cards have the same left and right edges.
 spec fn Position.is_in_line_with(self, other: Position) -> Bool {
   @x == other.x and @width == other.width and @column == other.column and @span == other.span
+}
+
+// Whether two cards differ in nothing but their y.
+spec fn Position.differs_only_in_y_from(self, other: Position) -> Bool {
+  @is_in_line_with(other) and @height == other.height
 }
 
 spec fn Position.covers(self, column: Int) -> Bool { @column <= column < @column + @span }
@@ -116,6 +95,18 @@ spec fn Position.is_apart_from(self, other: Position, gap: Int) -> Bool {
     or other.y + other.height + gap <= @y
 }
 
+// Whether a card is at least a gap below another, or shares no column with it.
+spec fn Position.is_clear_below(self, other: Position, gap: Int) -> Bool {
+  not other.meets(@column, @span) or other.y + other.height + gap <= @y
+}
+
+// Being a gap apart in pixels is the same as being clear in columns.
+proof fn apart_is_clear(a: Position, b: Position, grid: Grid) {
+  require a.is_on(grid), b.is_on(grid)
+  claim a.is_apart_from(b, grid.gap)
+    == (a.is_clear_below(b, grid.gap) or b.is_clear_below(a, grid.gap))
+}
+
 // Whether a card and the gap below it keep out of some rows of a column.
 spec fn Position.leaves_free(self, column: Int, top: Int, bottom: Int, gap: Int) -> Bool {
   not @covers(column) or bottom <= @y or @y + @height + gap <= top
@@ -133,90 +124,20 @@ spec fn Position.is_sized_for(self, card: Card, grid: Grid) -> Bool {
   @height == card.height and @span == min(card.span, grid.column_count)
 }
 
-// Whether a card asked for a side, and its pixels reach that edge of the columns.
-spec fn Position.is_at_edge_for(self, card: Card, grid: Grid) -> Bool {
-  match card.side {
-    none => false
-    some(:left) => @x == 0
-    some(:right) => @x + @width == grid.column_count * (grid.column_width + grid.gap) - grid.gap
+// The y that's a gap below all the cards in some columns, or 0 if there are none.
+spec fn end_under(cards: [Position], column: Int, span: Int, gap: Int) -> Int {
+  claim result >= 0
+  claim every p in cards {
+    if p.meets(column, span) { p.y + p.height + gap <= result }
   }
+
+  claim result == 0 or any p in cards { p.meets(column, span) and p.y + p.height + gap == result }
+
+  last = cards.last() else return 0
+  end = end_under(cards[..cards.size - 1], column, span, gap)
+  if last.meets(column, span) { max(end, last.y + last.height + gap) } else { end }
 }
 
-// The numbers of the cards that aren't removed, in the order that they were appended.
-spec fn Layout.numbers_on_show(self) -> [Int] {
-  range_list(0, @positions.size).filter(number => @shows(number))
-}
-
-spec fn Layout.has_removed_any(self) -> Bool { @reading_order.size < @positions.size }
-
-// Whether there's a side record for each of these numbers and no other, in ascending order.
-spec fn are_side_records_of(side_records: [SideRecord], numbers: [Size]) -> Bool {
-  (every record in side_records { numbers.has(record.number) })
-    and (every number in numbers {
-      any record in side_records { record.number == number }
-    })
-    and are_in_order(side_records)
-}
-
-spec fn are_in_order(side_records: [SideRecord]) -> Bool {
-  every j in 0..side_records.size {
-    every i in 0..j { side_records[i].number < side_records[j].number }
-  }
-}
-
-spec fn Layout.got_its_side(self, number: Int) -> Bool {
-  0 <= number < @positions.size and @positions[number].is_at_edge_for(@asked[number], @grid)
-}
-
-// Whether the next card, if it went here, would either get any side that it asks for, or follow 13
-// cards on show of which 12 got theirs. Until a card is removed, those have to be the latest 12.
-spec fn Layout.is_fair_to(self, card: Card, p: Position) -> Bool {
-  among = if @has_removed_any() { 13 } else { 12 }
-  card.side is none
-    or p.is_at_edge_for(card, @grid)
-    or latest(@numbers_on_show(), among).count(number => @got_its_side(number)) >= 12
-}
-
-spec fn latest<T: Exact>(items: [T], count: Size) -> [T] { items[max(items.size - count, 0)..] }
-
-// Whether a card that went here next would be within this distance of its turn, going by the
-// recorded reading order.
-spec fn Layout.is_near_turn(self, column: Int, y: Int, distance: Size) -> Bool {
-  every rank in 0..@reading_order.size - distance {
-    @positions[@reading_order[rank]].precedes(y, column)
-  }
-}
-
-spec fn Layout.is_past_ends(self, column: Int, span: Int, y: Int) -> Bool {
-  every c in column..column + span { 0 <= c < @columns.size and @columns[c].end <= y }
-}
-
-// Whether a card may go here, going by what the columns have recorded.
-spec fn Layout.accepts(self, column: Int, span: Int, y: Int, rows: Int) -> Bool {
-  y >= 0
-    and @has_room(column, span, y, rows)
-    and (@is_past_ends(column, span, y) or @is_near_turn(column, y, @max_distance))
-}
-
-spec fn Layout.has_room(self, column: Int, span: Int, y: Int, rows: Int) -> Bool {
-  every c in column..column + span { 0 <= c < @columns.size and @columns[c].has_room(y, y + rows) }
-}
-
-spec fn Layout.is_stranded(self, column: Int) -> Bool {
-  if @stranding.stranded_by_removal is some(held) { column == held } else { @is_lagging(column) }
-}
-
-// Whether a column lags, going by what the columns have recorded.
-spec fn Layout.is_lagging(self, column: Int) -> Bool {
-  0 <= column < @columns.size
-    and every c in 0..@columns.size { @columns[column].end <= @columns[c].end }
-    and every c in 0..column { @columns[column].end < @columns[c].end }
-    and not @is_near_turn(column, @columns[column].end, min(@max_distance, most_past_shortest))
-}
-
-// Whether a card that starts in column `first` is preferred to an equally high one at `other`.
-spec fn is_preferred(first: Int, other: Int, span: Int, stranded: Int?) -> Bool {
-  at = stranded else return first <= other
-  covers = first <= at < first + span
-  if covers == (other <= at < other + span) { first <= other } else { covers }
+spec fn has_same_cards(a: [Position], b: [Position]) -> Bool {
+  (every p in a { b.has(p) }) and every p in b { a.has(p) }
 }

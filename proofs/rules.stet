@@ -1,6 +1,6 @@
-// The rules for where a card goes and how it slides. They go only by the cards that are shown, and
-// what's remembered of their sides and of the latest removal. They know nothing of the columns that
-// the code keeps. Nothing here runs.
+// What callers are promised about where a card goes and how it slides. These rules go only by the
+// cards that are shown, and what's remembered of their sides and of the latest removal. They know
+// nothing of the columns that the code keeps. Nothing here runs.
 
 part of masonry
 
@@ -128,13 +128,6 @@ spec fn Stranding.has_forgotten(self, before: Stranding, number: Int) -> Bool {
   @side_records == before.side_records.filter(record => record.number != number)
 }
 
-// Whether this is `before` with one card forgotten, and no other difference.
-spec fn Stranding.is_without(self, before: Stranding, number: Int) -> Bool {
-  @has_forgotten(before, number)
-    and @stranded_by_removal == before.stranded_by_removal
-    and @placeholder == before.placeholder
-}
-
 // Whether just the column that lags is stranded, and the next card may be a placeholder.
 spec fn Layout.expects_a_placeholder(self) -> Bool {
   @stranding.placeholder == @positions.size and every c in 0..@grid.column_count {
@@ -158,6 +151,41 @@ spec fn Scene.wins_ties(self, p: Position, side: Side?) -> Bool {
 // Whether a card got the one place that the rules leave it.
 spec fn Scene.places(self, card: Card, p: Position) -> Bool {
   @is_highest_allowed(p, @side_for(card)) and @wins_ties(p, @side_for(card))
+}
+
+// Whether each card from number `first` on that's above an earlier one is within `max_distance` of
+// its turn. If none of those is removed, its turn is as many places from the end as its number is.
+spec fn Layout.are_near_their_turns(self, first: Int) -> Bool {
+  every rank, number in @reading_order {
+    turn = @reading_order.size - (@positions.size - number)
+    every earlier in @reading_order {
+      if first <= number and earlier < number and @positions[earlier].is_below(@positions[number]) {
+        turn - rank <= @max_distance
+      }
+    }
+  }
+}
+
+// Whether the next card, if it went here, would either get any side that it asks for, or follow 13
+// cards on show of which 12 got theirs. Until a card is removed, those have to be the latest 12.
+spec fn Layout.is_fair_to(self, card: Card, p: Position) -> Bool {
+  among = if @has_removed_any() { 13 } else { 12 }
+  card.side is none
+    or p.is_at_edge_for(card, @grid)
+    or latest(@numbers_on_show(), among).count(number => @got_its_side(number)) >= 12
+}
+
+spec fn Layout.got_its_side(self, number: Int) -> Bool {
+  0 <= number < @positions.size and @positions[number].is_at_edge_for(@asked[number], @grid)
+}
+
+// Whether a card asked for a side, and its pixels reach that edge of the columns.
+spec fn Position.is_at_edge_for(self, card: Card, grid: Grid) -> Bool {
+  match card.side {
+    none => false
+    some(:left) => @x == 0
+    some(:right) => @x + @width == grid.column_count * (grid.column_width + grid.gap) - grid.gap
+  }
 }
 
 // The y that's a gap below the lowest bottom of the cards above this one in its columns, or 0 if

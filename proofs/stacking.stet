@@ -1,4 +1,5 @@
-// Terms and lemmas for lifting cards out of their columns and putting them back. Nothing here runs.
+// Terms and lemmas for sliding.stet, which lifts cards out of their columns and puts them back.
+// Nothing here runs.
 
 part of masonry
 
@@ -9,34 +10,10 @@ spec fn is_stacked(cards: [Position], gap: Int) -> Bool {
   }
 }
 
-// Whether a card is at least a gap below another, or shares no column with it.
-spec fn Position.is_clear_below(self, other: Position, gap: Int) -> Bool {
-  not other.meets(@column, @span) or other.y + other.height + gap <= @y
-}
-
-// Whether two cards differ in nothing but their y.
-spec fn Position.differs_only_in_y_from(self, other: Position) -> Bool {
-  @is_in_line_with(other) and @height == other.height
-}
-
 spec fn has_no_repeats(numbers: [Size]) -> Bool {
   every j in 0..numbers.size {
     every i in 0..j { numbers[i] != numbers[j] }
   }
-}
-
-// The y that's a gap below all the cards in some columns, or 0 if there are none.
-spec fn end_under(cards: [Position], column: Int, span: Int, gap: Int) -> Int {
-  claim result >= 0
-  claim every p in cards {
-    if p.meets(column, span) { p.y + p.height + gap <= result }
-  }
-
-  claim result == 0 or any p in cards { p.meets(column, span) and p.y + p.height + gap == result }
-
-  last = cards.last() else return 0
-  end = end_under(cards[..cards.size - 1], column, span, gap)
-  if last.meets(column, span) { max(end, last.y + last.height + gap) } else { end }
 }
 
 // How far a card is below those before it in a stack.
@@ -44,13 +21,6 @@ spec fn slack_at(cards: [Position], rank: Int, gap: Int) -> Int {
   require 0 <= rank < cards.size
 
   cards[rank].y - end_under(cards[..rank], cards[rank].column, cards[rank].span, gap)
-}
-
-// Being a gap apart in pixels is the same as being clear in columns.
-proof fn apart_is_clear(a: Position, b: Position, grid: Grid) {
-  require a.is_on(grid), b.is_on(grid)
-  claim a.is_apart_from(b, grid.gap)
-    == (a.is_clear_below(b, grid.gap) or b.is_clear_below(a, grid.gap))
 }
 
 // The reading order is a stack, which is why cards can be lifted from its end.
@@ -91,36 +61,6 @@ proof fn sorts_a_stack(positions: [Position], stack: [Size], order: [Size], grid
   }
 }
 
-spec fn has_same_cards(a: [Position], b: [Position]) -> Bool {
-  (every p in a { b.has(p) }) and every p in b { a.has(p) }
-}
-
-// The columns don't record the order in which the cards came.
-proof fn records_any_order(columns: [Column], a: [Position], b: [Position], gap: Int) {
-  require records(columns, a, gap), has_same_cards(a, b)
-  claim records(columns, b, gap)
-}
-
-// Taking a card's rows records it.
-proof fn records_one_more(
-  before: [Column],
-  after: [Column],
-  cards: [Position],
-  new: Position,
-  gap: Gap,
-) {
-  require records(before, cards, gap), after.size == before.size, new.y >= 0
-  require every c in 0..after.size {
-    if new.covers(c) {
-      after[c].is_after_taking(before[c], new.y, new.y + new.height + gap)
-    } else {
-      after[c] == before[c]
-    }
-  }
-
-  claim records(after, cards + [new], gap)
-}
-
 // The last card of a stack is the lowest in each of its columns.
 proof fn lowest_card_fills_the_ends(
   columns: [Column],
@@ -132,71 +72,6 @@ proof fn lowest_card_fills_the_ends(
   require every p in cards { lowest.is_clear_below(p, gap) }
   claim every c, column in columns {
     if lowest.covers(c) { column.is_full_from(lowest.y) }
-  }
-}
-
-// Freeing the rows of a stack's last card leaves the others recorded.
-proof fn records_one_less(
-  before: [Column],
-  after: [Column],
-  cards: [Position],
-  lowest: Position,
-  gap: Gap,
-) {
-  require records(before, cards + [lowest], gap), after.size == before.size, lowest.y >= 0
-  require every p in cards { p.y >= 0 and lowest.is_clear_below(p, gap) }
-  require every c in 0..after.size {
-    if lowest.covers(c) {
-      after[c].is_after_freeing(before[c], lowest.y)
-    } else {
-      after[c] == before[c]
-    }
-  }
-
-  claim records(after, cards, gap)
-
-  prove every c, column in after { ends_below(column, c, cards, gap) } by {
-    if lowest.covers(c) { room_gives_the_end(column, c, cards, gap) }
-  }
-}
-
-// A column that has the right rows free also ends in the right place.
-proof fn room_gives_the_end(column: Column, c: Int, cards: [Position], gap: Gap) {
-  require has_room_left_by(column, c, cards, gap)
-  require every p in cards {
-    p.y >= 0 and (not p.covers(c) or p.y + p.height + gap <= Int.max_value())
-  }
-
-  claim ends_below(column, c, cards, gap)
-
-  ends_at_last_taken_row(column)
-  prove every p in cards {
-    if p.covers(c) { p.y + p.height + gap <= column.end }
-  } by {
-    bottom = p.y + p.height + gap
-    prove not column.has_room(bottom - 1, bottom)
-  }
-}
-
-// The columns' ends give the same resting place as the cards themselves.
-proof fn tallest_end_is_end_under(
-  columns: [Column],
-  cards: [Position],
-  first: Int,
-  span: Int,
-  gap: Int,
-) {
-  require records(columns, cards, gap), 0 <= first, 1 <= span <= columns.size - first
-  require columns.size <= 1 << 48
-  claim tallest_end(columns[first..first + span]) == end_under(cards, first, span, gap)
-
-  end = tallest_end(columns[first..first + span])
-
-  prove every p in cards {
-    if p.meets(first, span) { p.y + p.height + gap <= end }
-  } by {
-    prove p.covers(max(p.column, first))
-      and p.y + p.height + gap <= columns[max(p.column, first)].end
   }
 }
 

@@ -1,7 +1,37 @@
-// The search works from what the columns have recorded, while the rules are about the cards. These
-// lemmas connect the two.
+// Terms and lemmas for the search in placing.stet. It works from what the columns have recorded,
+// while the rules are about the cards, so the lemmas connect the two. Nothing here runs.
 
 part of masonry
+
+// Whether a card may go here, going by what the columns have recorded.
+spec fn Layout.accepts(self, column: Int, span: Int, y: Int, rows: Int) -> Bool {
+  y >= 0
+    and @has_room(column, span, y, rows)
+    and (@is_past_ends(column, span, y) or @is_near_turn(column, y, @max_distance))
+}
+
+spec fn Layout.has_room(self, column: Int, span: Int, y: Int, rows: Int) -> Bool {
+  every c in column..column + span { 0 <= c < @columns.size and @columns[c].has_room(y, y + rows) }
+}
+
+spec fn Layout.is_past_ends(self, column: Int, span: Int, y: Int) -> Bool {
+  every c in column..column + span { 0 <= c < @columns.size and @columns[c].end <= y }
+}
+
+// Whether a card that went here next would be within this distance of its turn, going by the
+// recorded reading order.
+spec fn Layout.is_near_turn(self, column: Int, y: Int, distance: Size) -> Bool {
+  every rank in 0..@reading_order.size - distance {
+    @positions[@reading_order[rank]].precedes(y, column)
+  }
+}
+
+// Whether a card that starts in column `first` is preferred to an equally high one at `other`.
+spec fn is_preferred(first: Int, other: Int, span: Int, stranded: Int?) -> Bool {
+  at = stranded else return first <= other
+  covers = first <= at < first + span
+  if covers == (other <= at < other + span) { first <= other } else { covers }
+}
 
 // A place that the columns accept is clear of every card, and in a hole only if it's near its turn.
 proof fn follows_the_rules(layout: Layout, new: Position, side: Side?) {
@@ -73,19 +103,6 @@ proof fn near_turn_counts_cards(layout: Layout, column: Int, y: Int, distance: S
   }
 }
 
-// The columns and the cards agree on which column is stranded.
-proof fn strands_the_same_column(layout: Layout) {
-  claim every c in 0..layout.columns.size { layout.scene().is_stranded(c) == layout.is_stranded(c) }
-  claim every c in 0..layout.columns.size { layout.scene().is_lagging(c) == layout.is_lagging(c) }
-
-  scene = layout.scene()
-  distance = min(layout.max_distance, most_past_shortest)
-  prove every c in 0..layout.columns.size { scene.end_of(c) == layout.columns[c].end }
-  prove every c in 0..layout.columns.size { scene.is_lagging(c) == layout.is_lagging(c) } by {
-    near_turn_counts_cards(layout, c, layout.columns[c].end, distance)
-  }
-}
-
 // The place that the search prefers is the one that the rules prefer.
 proof fn breaks_ties(layout: Layout, new: Position, side: Side?, stranded: Int?) {
   spec rows = new.height + layout.grid.gap
@@ -114,50 +131,4 @@ proof fn breaks_ties(layout: Layout, new: Position, side: Side?, stranded: Int?)
   } by {
     accepts_what_is_allowed(layout, other, new.span, new.y, new.height)
   }
-}
-
-// The latest side records are those of the latest cards on show, and each bypass got its side.
-proof fn bypasses_got_their_sides(layout: Layout, among: Size) {
-  spec side_records = latest(layout.stranding.side_records, among)
-  spec numbers = latest(layout.numbers_on_show(), among)
-
-  claim side_records.count(record => record.is_bypass)
-    <= numbers.count(number => layout.got_its_side(number))
-
-  recorded = layout.stranding.side_records.map(record => Int(record.number))
-  prove every n in recorded { layout.numbers_on_show().has(n) } by {
-    prove layout.shows(n) and range_list(0, layout.positions.size)[n] == n
-  }
-
-  same_members_sorted(recorded, layout.numbers_on_show(), (m, n) => m < n)
-  counts_each_bypass(layout, side_records, numbers)
-}
-
-proof fn counts_each_bypass(layout: Layout, side_records: [SideRecord], numbers: [Int]) {
-  require side_records.size == numbers.size
-  require every i, record in side_records {
-    if record.is_bypass { layout.got_its_side(numbers[i]) }
-  }
-
-  decreases side_records.size
-  claim side_records.count(record => record.is_bypass)
-    <= numbers.count(number => layout.got_its_side(number))
-
-  if side_records.size > 0 {
-    counts_each_bypass(
-      layout,
-      side_records[..side_records.size - 1],
-      numbers[..side_records.size - 1],
-    )
-  }
-}
-
-// A card that's on the side that the rules give it is treated fairly.
-proof fn gives_way_fairly(layout: Layout, card: Card, new: Position) {
-  require new.is_on(layout.grid)
-  require is_on_side(new.column, new.span, layout.scene().side_for(card), layout.grid)
-  claim layout.is_fair_to(card, new)
-
-  bypasses_got_their_sides(layout, 12)
-  bypasses_got_their_sides(layout, 13)
 }

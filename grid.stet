@@ -2,7 +2,7 @@
 
 // Over 16 million pixels. Lengths are bounded so that sums of them fit in an Int, and so that there
 // is memory for the columns of the widest container.
-const max_length = 1 << 24
+pub const max_length = 1 << 24
 
 pub type Length = Int where 1 <= it <= max_length
 pub type Gap = Int where 0 <= it <= max_length

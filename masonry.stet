@@ -10,7 +10,7 @@ pub module
 must only panic explicitly
 
 part placing, sliding, stranding
-part proofs/definitions, proofs/rules
+part proofs/definitions, proofs/limits, proofs/rules
 part proofs/recording, proofs/searching, proofs/stacking, proofs/steering, proofs/undoing
 
 import ./column {

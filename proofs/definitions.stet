@@ -3,11 +3,6 @@
 
 part of masonry
 
-const most_height = 1 << 24
-
-// The most rows that a card takes up, which is the greatest height and the greatest gap.
-const most_rows = 1 << 25
-
 // The layout after `add`, or none where `add` would panic because the layout is too tall. Only
 // claims call this, and it always returns, so they needn't assume that it does.
 fn Layout.with_card(self, card: Card) -> Layout? {

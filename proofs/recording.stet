@@ -104,7 +104,7 @@ proof fn tallest_end_is_end_under(
   gap: Int,
 ) {
   require records(columns, cards, gap), 0 <= first, 1 <= span <= columns.size - first
-  require columns.size <= 1 << 48
+  require columns.size <= most_list_items  // `tallest_end` is real code.
   claim tallest_end(columns[first..first + span]) == end_under(cards, first, span, gap)
 
   end = tallest_end(columns[first..first + span])

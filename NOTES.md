@@ -1,5 +1,7 @@
 # Notes
 
+README.md says what *stranded*, *placeholder* and *resting place* mean.
+
 ## Rules that must always hold
 1. After any mix of appends, height changes and removals, cards stay a gap apart and inside the
    container.
@@ -19,7 +21,7 @@
 10. A change, which is a new height or a removal, never moves a card sideways or past another in its
     column. It reports exactly the cards that it moved.
 11. After a change, every remaining card is exactly as far below its resting place as it was just
-    before. That place is a gap below the lowest bottom of the cards above it in its columns, or 0.
+    before.
 12. Changing a card's height and then changing it back, with nothing in between, restores the layout
     exactly, and later cards land where they would have.
 13. A card's number never changes, and is never used again. A change to a number that was never
@@ -32,11 +34,8 @@
     only if at least 12 of the latest 13 cards on show asked for a side and got it.
 
 ## Other rules
-- The shortest column, or the leftmost of several, is *stranded* once a card at its end would be read
-  ahead of more than 12 cards, or more than `max_distance` if that's less.
-- The first card after the latest removal is taken for a *placeholder*, unless it asks for a side.
-- Each removal works out afresh which column is stranded, if any. That one then stays stranded, and
-  no other is, until a card other than the placeholder covers it. A new height doesn't end that.
+- Each removal works out afresh which column is stranded, if any. While that one stays stranded, no
+  other is, and a new height doesn't end that.
 - If the top of a hole is too far from a card's turn, the card may still take a lower part of it,
   with blank space above. That's level with the last card that it must be read after, or a pixel
   lower if it's to that card's left.

@@ -61,9 +61,11 @@ pub proof fn same_room_is_same_column(a: Column, b: Column) {
 
   claim identical(a, b)
 
-  // They have the same holes, and both keep theirs in order.
+  // They have the same holes.
   has_the_holes_of(a, b)
   has_the_holes_of(b, a)
+
+  // Both keep theirs in order, so the lists are equal.
   same_members_sorted(a.holes, b.holes, (upper, lower) => upper.bottom < lower.top)
 }
 

@@ -131,8 +131,9 @@ fn put_back(
   spec cards = cards_at(positions, order)
   spec var placed = cards[..from]
   for rank in from..order.size {
-    // The columns hold just the cards before this one, each below those before it.
     invariant placed.size == rank and every r in 0..rank { placed[r] == positions[order[r]] }
+
+    // The columns hold just the cards before this one, each below those before it.
     invariant is_stacked(placed, gap) and records(columns, placed, gap)
 
     invariant every n: Size {

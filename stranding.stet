@@ -66,7 +66,7 @@ fn Layout.steering_for(self, card: Card) -> Steering {
 
   stranded = @stranding.stranded_by_removal else @lagging_column()
   would_bypass = @would_bypass(card, stranded)
-  if would_bypass and @stranding.has_waited_too_long() {
+  if would_bypass and @has_waited_too_long() {
     Steering { side: none, stranded, is_bypass: false }
   } else {
     Steering { side: card.side, stranded, is_bypass: would_bypass }
@@ -96,14 +96,16 @@ fn Layout.would_bypass(self, card: Card, stranded: Int?) -> Bool {
 }
 
 // Returns whether the latest 12 cards on show, leaving out the placeholder, are all bypasses.
-fn Stranding.has_waited_too_long(self) -> Bool {
+fn Layout.has_waited_too_long(self) -> Bool {
+  claim result == @scene().has_12_bypasses()
+
   // If the placeholder is among the latest 12, the row reaches one card further back. It has no
-  // side, so it's never a bypass, and 12 bypasses among those 13 cards have to be all of the
-  // others.
+  // side, so it's never a bypass, and 12 bypasses among those 13 have to be all of the others.
+  side_records = @stranding.side_records
   has_placeholder =
-    @side_records.last_items(most_bypasses).any(record => record.number == @placeholder)
+    side_records.last_items(most_bypasses).any(record => record.number == @stranding.placeholder)
   among = if has_placeholder { most_bypasses + 1 } else { most_bypasses }
-  @side_records.last_items(among).count(record => record.is_bypass) >= most_bypasses
+  side_records.last_items(among).count(record => record.is_bypass) >= most_bypasses
 }
 
 // Takes note of a new card, which was steered to this position.

@@ -86,9 +86,9 @@ numbers with `Length.of`, `Gap.of`, `Span.of` or `Size.of`. A card's number can 
 
 ## Where a card goes
 
-A card takes the highest place that has room. That's either the end of its columns, where it may
-always go, or a *hole*, which is any space above a card. Of equally high places it takes the leftmost,
-but one that covers a stranded column comes first.
+A card takes the highest place that it may. It may always go at the end of its columns. It may fill a
+*hole*, which is any space above a card, if it fits and `max_distance` allows. Of equally high places
+it takes the leftmost, but one that covers a stranded column comes first.
 
 The shortest column, or the leftmost of several, is *stranded* once a card at its end would be read
 ahead of more than 12 cards, or more than `max_distance` if that's less. So among many wide cards, a
